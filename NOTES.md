@@ -1,0 +1,17 @@
+# Notes
+
+## Open questions
+- **Should a positive target with no matching example stop the run?** SPEC.md only says that it's
+  "reported before fitting". Here the call fails and names every such target, since a warning beside
+  a population is easy to miss. To go on without them, the caller drops them and calls again.
+- **Which fit is best when the totals can't all be met?** SPEC.md doesn't say. Here it's the one with
+  the least chi-square, the sum of gap² / total, so a gap of 10 matters more in a total of 50 than in
+  one of 5,000. A total of 0 is weighed like a total of 1, and isn't a ban.
+
+## Rules that must always hold
+1. I get exactly as many groups as I asked for.
+2. Each group is an intact copy of one of my examples.
+3. If no example matches a positive target, I'm told so before any fitting.
+4. Each gap is what I'd find by counting the returned population myself.
+5. The population comes close to my totals when the examples allow it, and swaps never make it worse.
+6. The same input and random numbers give me the same population.
