@@ -1,0 +1,31 @@
+test "each example gets its share, rounded up or down" (others: List<u16>, size: u32, seed: u16) {
+  parts = others + [1]
+  whole = parts.sum(part => Int(part))
+  var rng = random.new(seed)
+  copies = round_to_copies(parts.map(part => F64(part)), size, edit rng)
+
+  expect copies.sum() == size
+  for at, part in parts { expect (copies[at] * whole - Int(part) * size).abs() < whole }
+}
+
+test "on average an example gets its exact share" {
+  weights = [0.1, 2.5, 0.0, 0.65, 1.75]
+  var rng = random.new(1), sums = [0; 5]
+  for _ in 0..4_000 {
+    for at, count in round_to_copies(weights, 5, edit rng) { sums[at] += count }
+  }
+
+  // The standard error is at most 0.008.
+  for at, weight in weights { expect (F64(sums[at]) / 4_000.0 - weight).abs() < 0.03 }
+}
+
+test "any two examples can be rounded up together" {
+  var rng = random.new(1), seen = Set<List<Size>>()
+  for _ in 0..200 { seen.add(round_to_copies([0.5; 4], 2, edit rng)) }
+  expect seen.size == 6
+}
+
+test "the largest size is shared out exactly" {
+  var rng = random.new(1)
+  expect round_to_copies([1.0, 3.0], 1 << 56, edit rng) == [1 << 54, 3 << 54]
+}
