@@ -3,6 +3,9 @@
 
 pub module
 
+import random
+import ./rounding
+
 // A household, a firm or a herd. `shared` is what's true of the whole group, such as its tenure.
 pub data Group<Shared: Owned, Member: Owned> { shared: Shared, members: List<Member> }
 
@@ -21,6 +24,93 @@ pub data Target<Shared: Owned, Member: Owned> {
 
 // How far some groups are from a target. `gap` is `count - total`, so a shortfall is negative.
 pub data Gap { name: Text, total: Size, count: Size, gap: Int }
+
+pub data Population<Shared: Owned, Member: Owned> {
+  groups: List<Group<Shared, Member>>,  // They're in a random order.
+  sources: List<Size>,                  // `groups[i]` is a copy of `examples[sources[i]]`.
+  gaps: List<Gap>,                      // There's one for each target, in the targets' order.
+}
+
+// A positive target that no example adds to. `index` is its place in the list of targets.
+pub data Unmatched { index: Size, name: Text }
+
+pub type Refusal = unmatched(List<Unmatched>) | no_examples
+
+Refusal is Shown {
+  fn text(self) -> Text {
+    match self {
+      :unmatched(targets) =>
+        "no example matches {targets.map(each => "\"{each.name}\"").join(", ")}"
+      :no_examples => "there are no examples to copy"
+    }
+  }
+}
+
+// Returns `size` copies of the examples, and the gap that remains for each target.
+pub fn synthesize<Shared: Owned + Copy, Member: Owned + Copy>(
+  examples: [Group<Shared, Member>],
+  targets: [Target<Shared, Member>],
+  size: Size,
+  edit rng: random.Rng,
+) -> Population<Shared, Member> fails Refusal {
+  claim if succeeds { result.groups.size == size and result.sources.size == size }
+  claim if succeeds {
+    every at, source in result.sources {
+      source < examples.size and identical(result.groups[at], examples[source])
+    }
+  }
+
+  claim if succeeds { are_true_gaps(result.gaps, result.groups, targets) }
+
+  claim if any target in targets { is_unmatched(target, examples) } {
+    fails Refusal.unmatched(listed) and lists_unmatched(listed, examples, targets)
+  } else if examples.size == 0 and size > 0 {
+    fails Refusal.no_examples
+  } else {
+    succeeds
+  }
+
+  claim if fails { draw never called }
+
+  unmatched = find_unmatched(examples, targets)
+  if not unmatched.is_empty() { fail :unmatched(unmatched) }
+  if examples.is_empty() and size > 0 { fail :no_examples }
+
+  sources = draw(examples.size, size, edit rng)
+  groups = sources.map(source => examples[source])
+  gaps = measure(groups, targets)
+  Population { groups, sources, gaps }
+}
+
+fn find_unmatched<Shared: Owned, Member: Owned>(
+  examples: [Group<Shared, Member>],
+  targets: [Target<Shared, Member>],
+) -> List<Unmatched> {
+  claim lists_unmatched(result, examples, targets)
+
+  var unmatched = List<Unmatched>()
+  for index, target in targets {
+    if target.total > 0 and examples.all(example => target.count_in(example) == 0) {
+      unmatched.push(Unmatched { index, name: target.name })
+    }
+  }
+
+  unmatched
+}
+
+// Chooses the example that each group of the population is a copy of.
+fn draw(example_count: Size, size: Size, edit rng: random.Rng) -> List<Size> {
+  require example_count > 0 or size == 0
+  claim result.size == size and every source in result { source < example_count }
+
+  if size == 0 { return [] }
+  copies = rounding.round_to_copies(List.filled(example_count, 1.0), size, edit rng)
+
+  var sources = List<Size>()
+  for example, count in copies { sources.grow_by(count, example) }
+  rng.shuffle(edit sources)
+  sources
+}
 
 // Counts the groups against each target, and returns the gaps in the targets' order.
 pub fn measure<Shared: Owned, Member: Owned>(
@@ -65,4 +155,32 @@ pub spec fn are_true_gaps<Shared: Owned, Member: Owned>(
       and gaps[at].count == recount(groups, target)
       and gaps[at].gap == recount(groups, target) - target.total
   }
+}
+
+pub spec fn is_unmatched<Shared: Owned, Member: Owned>(
+  target: Target<Shared, Member>,
+  examples: [Group<Shared, Member>],
+) -> Bool {
+  target.total > 0 and match target.counts {
+    :groups(matches) => every example in examples { not matches(example) }
+    :members(matches) => every example in examples {
+      every member in example.members { not matches(member) }
+    }
+  }
+}
+
+// The list has all of the unmatched targets, and no others.
+pub spec fn lists_unmatched<Shared: Owned, Member: Owned>(
+  listed: [Unmatched],
+  examples: [Group<Shared, Member>],
+  targets: [Target<Shared, Member>],
+) -> Bool {
+  (every each in listed {
+    each.index < targets.size
+      and each.name == targets[each.index].name
+      and is_unmatched(targets[each.index], examples)
+  })
+    and every index, target in targets {
+      if is_unmatched(target, examples) { listed.any(each => each.index == index) }
+    }
 }

@@ -1,3 +1,5 @@
+import random
+
 type Tenure = owned | rented
 type Household = Group<Tenure, u8>  // A member is just an age.
 type Total = Target<Tenure, u8>
@@ -17,6 +19,25 @@ fn children(total: Size) -> Total {
   Target { name: "children", total, counts: :members(is_aged(_, 0, 17)) }
 }
 
+fn run(
+  examples: [Household],
+  targets: [Total],
+  size: Size,
+  seed: Int = 1,
+) -> Population<Tenure, u8> {
+  var rng = random.new(seed)
+  synthesize(examples, targets, size, edit rng)
+}
+
+fn street() -> List<Household> {
+  [
+    household(:owned, [70]),
+    household(:owned, [41, 39, 9, 6]),
+    household(:rented, [24]),
+    household(:rented, [33, 3]),
+  ]
+}
+
 test "a group counts once, and each of its members counts" {
   homes = [household(:rented, [30, 4, 6]), household(:owned, [50, 17, 18]), household(:rented, [])]
   expect measure(homes, [renters(5), children(1)]) == [
@@ -27,4 +48,54 @@ test "a group counts once, and each of its members counts" {
 
 test "with no groups, the whole total is missing" {
   expect measure(List<Household>(), [children(7)]).map(each => each.gap) == [-7]
+}
+
+test "with no targets, the examples are copied evenly" {
+  examples = street()
+  town = run(examples, [], 100)
+  expect town.groups.size == 100 and town.gaps.is_empty()
+  for example in examples { expect town.groups.count(group => group == example) == 25 }
+}
+
+test "the groups come in a random order, which the random numbers decide" {
+  sources = run(street(), [], 100).sources
+  expect not sources.is_sorted()
+  expect run(street(), [], 100).sources == sources
+  expect run(street(), [], 100, seed: 2).sources != sources
+}
+
+test "every positive target that has no example is named, and no random number is used" {
+  examples = [household(:owned, [70])]
+  var rng = random.new(1), untouched = random.new(1)
+  expect synthesize(examples, [renters(3), renters(0), children(1)], 10, edit rng) fails :unmatched(
+    [Unmatched { index: 0, name: "renters" }, Unmatched { index: 2, name: "children" }]
+  )
+
+  expect rng.next() == untouched.next()
+}
+
+test "a target of zero needs no example" {
+  expect run([household(:owned, [70])], [children(0)], 3).gaps[0].gap == 0
+}
+
+test "with no examples, only an empty population can be made" {
+  expect run([], [], 0).groups.is_empty()
+  expect run([], [renters(0)], 1) fails :no_examples
+  expect run([], [renters(1)], each(0, 1)) fails :unmatched([
+    Unmatched { index: 0, name: "renters" },
+  ])
+}
+
+test "an empty population still reports its gaps" {
+  town = run(street(), [renters(4)], 0)
+  expect town.groups.is_empty() and town.gaps[0].gap == -4
+}
+
+test "a refusal says what's wrong" {
+  unmatched = Refusal.unmatched([
+    Unmatched { index: 0, name: "farms" },
+    Unmatched { index: 2, name: "aged 90+" },
+  ])
+  expect "{unmatched}" == `no example matches "farms", "aged 90+"`
+  expect "{Refusal.no_examples}" == "there are no examples to copy"
 }
