@@ -4,6 +4,8 @@
 pub module
 
 import random
+import ./fitting
+import ./margins { Margin }
 import ./rounding
 
 // A household, a firm or a herd. `shared` is what's true of the whole group, such as its tenure.
@@ -24,6 +26,11 @@ pub data Target<Shared: Owned, Member: Owned> {
 
 // How far some groups are from a target. `gap` is `count - total`, so a shortfall is negative.
 pub data Gap { name: Text, total: Size, count: Size, gap: Int }
+
+// Limits on the work. Reaching one isn't a failure, and the gaps are still true.
+pub data Options {
+  max_rounds: Size = 1_000,  // Each round rescales the weights once for every target.
+}
 
 pub data Population<Shared: Owned, Member: Owned> {
   groups: List<Group<Shared, Member>>,  // They're in a random order.
@@ -52,6 +59,7 @@ pub fn synthesize<Shared: Owned + Copy, Member: Owned + Copy>(
   targets: [Target<Shared, Member>],
   size: Size,
   edit rng: random.Rng,
+  options: Options = Options {},
 ) -> Population<Shared, Member> fails Refusal {
   claim if succeeds { result.groups.size == size and result.sources.size == size }
   claim if succeeds {
@@ -76,7 +84,11 @@ pub fn synthesize<Shared: Owned + Copy, Member: Owned + Copy>(
   if not unmatched.is_empty() { fail :unmatched(unmatched) }
   if examples.is_empty() and size > 0 { fail :no_examples }
 
-  sources = draw(examples.size, size, edit rng)
+  margins = targets.map(target => {
+    Margin { total: target.total, amounts: examples.map(example => target.count_in(example)) }
+  })
+
+  sources = draw(margins, examples.size, size, edit rng, options)
   groups = sources.map(source => examples[source])
   gaps = measure(groups, targets)
   Population { groups, sources, gaps }
@@ -99,12 +111,19 @@ fn find_unmatched<Shared: Owned, Member: Owned>(
 }
 
 // Chooses the example that each group of the population is a copy of.
-fn draw(example_count: Size, size: Size, edit rng: random.Rng) -> List<Size> {
+fn draw(
+  margins: [Margin],
+  example_count: Size,
+  size: Size,
+  edit rng: random.Rng,
+  options: Options,
+) -> List<Size> {
   require example_count > 0 or size == 0
   claim result.size == size and every source in result { source < example_count }
 
   if size == 0 { return [] }
-  copies = rounding.round_to_copies(List.filled(example_count, 1.0), size, edit rng)
+  weights = fitting.fit_weights(margins, example_count, size, options.max_rounds)
+  copies = rounding.round_to_copies(weights, size, edit rng)
 
   var sources = List<Size>()
   for example, count in copies { sources.grow_by(count, example) }

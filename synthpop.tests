@@ -99,3 +99,9 @@ test "a refusal says what's wrong" {
   expect "{unmatched}" == `no example matches "farms", "aged 90+"`
   expect "{Refusal.no_examples}" == "there are no examples to copy"
 }
+
+test "totals at both levels pull the population toward them" {
+  town = run(street(), [renters(0), children(80)], 100)
+  expect town.gaps.all(each => each.gap == 0)
+  expect town.sources.count(source => source == 1) == 40
+}
