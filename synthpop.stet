@@ -7,6 +7,7 @@ import random
 import ./fitting
 import ./margins { Margin }
 import ./rounding
+import ./swapping
 
 // A household, a firm or a herd. `shared` is what's true of the whole group, such as its tenure.
 pub data Group<Shared: Owned, Member: Owned> { shared: Shared, members: List<Member> }
@@ -29,7 +30,8 @@ pub data Gap { name: Text, total: Size, count: Size, gap: Int }
 
 // Limits on the work. Reaching one isn't a failure, and the gaps are still true.
 pub data Options {
-  max_rounds: Size = 1_000,  // Each round rescales the weights once for every target.
+  max_rounds: Size = 1_000,   // Each round rescales the weights once for every target.
+  max_swaps: Size = 1 << 56,  // By default, swaps go on until none would help.
 }
 
 pub data Population<Shared: Owned, Member: Owned> {
@@ -123,7 +125,8 @@ fn draw(
 
   if size == 0 { return [] }
   weights = fitting.fit_weights(margins, example_count, size, options.max_rounds)
-  copies = rounding.round_to_copies(weights, size, edit rng)
+  var copies = rounding.round_to_copies(weights, size, edit rng)
+  swapping.improve(edit copies, margins, weights, options.max_swaps, edit rng)
 
   var sources = List<Size>()
   for example, count in copies { sources.grow_by(count, example) }

@@ -1,0 +1,69 @@
+const no_limit = 1 << 56
+
+fn margin(total: Size, take amounts: List<Size>) -> Margin { Margin { total, amounts } }
+
+fn improved(
+  start: [Size],
+  margins: [Margin],
+  max_swaps: Size = no_limit,
+  seed: Int = 1,
+) -> List<Size> {
+  var copies = copy start, rng = random.new(seed)
+  improve(edit copies, margins, start.map(count => F64(count)), max_swaps, edit rng)
+  copies
+}
+
+// This is chi-square as NOTES.md defines it, with nothing of the code's.
+fn chi_square(copies: [Size], margins: [Margin]) -> F64 {
+  var sum = 0.0
+  for each in margins {
+    var gap = -each.total
+    for example, count in copies { gap += count * each.amounts[example] }
+    sum += F64(gap * gap) / F64(max(each.total, 1))
+  }
+
+  sum
+}
+
+test "swaps close a gap" { expect improved([10, 0], [margin(16, [1, 3])]) == [7, 3] }
+
+test "swaps stop at their limit" {
+  expect improved([10, 0], [margin(16, [1, 3])], max_swaps: 2) == [8, 2]
+  expect improved([10, 0], [margin(16, [1, 3])], max_swaps: 0) == [10, 0]
+}
+
+test "totals that conflict give way in proportion" {
+  // They add up to 1,100, and there are only 550 groups.
+  expect improved([550, 0], [margin(1_000, [1, 0]), margin(100, [0, 1])]) == [500, 50]
+}
+
+test "examples that look alike to the targets share the swaps" {
+  expect improved([5, 5, 0, 0, 0], [margin(6, [0, 0, 1, 1, 1])], seed: each(1..5))
+    == [2, 2, 2, 2, 2]
+}
+
+type Few = Int where 0 <= it <= 4
+type Dozens = Int where 0 <= it <= 60
+
+test "the fit is never worse, and no single swap would better it" (
+  start: [Few; 5],
+  rows: List<(Dozens, [Few; 5])>,
+  seed: u8,
+) {
+  margins = rows.map(((total, amounts)) => margin(total, amounts.map(amount => Size(amount))))
+  before = start.map(count => Size(count))
+  after = improved(before, margins, seed: seed)
+  misfit = chi_square(after, margins)
+
+  expect after.sum() == before.sum()
+  expect misfit <= chi_square(before, margins) + 1e-9
+  for leaving in 0..5 {
+    if after[leaving] == 0 { continue }
+    for entering in 0..5 {
+      var other = copy after
+      other[leaving] -= 1
+      other[entering] += 1
+      expect misfit <= chi_square(other, margins) + 1e-9
+    }
+  }
+}
