@@ -30,7 +30,7 @@ pub data Gap { name: Text, total: Size, count: Size, gap: Int }
 
 // Limits on the work. Reaching one isn't a failure, and the gaps are still true.
 pub data Options {
-  max_rounds: Size = 1_000,   // Each round rescales the weights once for every target.
+  max_rounds: Size = 10_000,  // Each round rescales the weights once for every target.
   max_swaps: Size = 1 << 56,  // By default, swaps go on until none would help.
 }
 

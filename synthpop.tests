@@ -19,6 +19,10 @@ fn children(total: Size) -> Total {
   Target { name: "children", total, counts: :members(is_aged(_, 0, 17)) }
 }
 
+fn aged(from: u8, to: u8, total: Size) -> Total {
+  Target { name: "aged {from} to {to}", total, counts: :members(is_aged(_, from, to)) }
+}
+
 fn run(
   examples: [Household],
   targets: [Total],
@@ -104,4 +108,76 @@ test "totals at both levels pull the population toward them" {
   town = run(street(), [renters(0), children(80)], 100)
   expect town.gaps.all(each => each.gap == 0)
   expect town.sources.count(source => source == 1) == 40
+}
+
+test "a barracks among small homes doesn't keep the totals from being met" {
+  // Rescaling is slow here, and leaves much of the work to the swaps.
+  barracks = household(:rented, List.filled(1_000, 20))
+  examples = [household(:owned, [70]), household(:owned, [70, 68]), barracks]
+  town = run(examples, [renters(2), aged(0, 255, 3_300)], 1_002, seed: each(1..=20))
+  expect town.gaps.map(each => each.gap) == [0, 0]
+}
+
+test "totals of zero that rule out every example still leave a full population" {
+  town = run([household(:rented, [30]), household(:rented, [30, 2])], [renters(0), children(0)], 9)
+  expect town.sources == List.filled(9, 0)
+  expect town.gaps.map(each => each.gap) == [9, 0]
+}
+
+test "a total far out of reach is approached, and its gap is reported" {
+  town = run(street(), [children(1 << 56)], 10)
+  expect town.gaps[0].count == 20 and town.gaps[0].gap == 20 - (1 << 56)
+}
+
+test "with no rounds and no swaps, the totals are only measured" {
+  var rng = random.new(1)
+  town = synthesize(street(), [renters(7)], 100, edit rng, Options { max_rounds: 0, max_swaps: 0 })
+  expect town.gaps[0].gap == 43
+}
+
+type Ask = renters(Size) | aged(u8, u8, Size)
+
+test "any request gets true copies and true gaps, or a fair refusal" (
+  examples: List<Household>,
+  asks: List<Ask>,
+  size: u8,
+  seed: u8,
+) {
+  targets = asks.map(ask => match ask {
+    :renters(total) => renters(total)
+    :aged(from, to, total) => aged(from, to, total)
+  })
+
+  var unmatched = List<Size>()
+  for at, ask in asks {
+    if targets[at].total > 0 and count_by_hand(examples, ask) == 0 { unmatched.push(at) }
+  }
+
+  town = run(examples, targets, size, seed) catch refusal {
+    match refusal {
+      :unmatched(listed) =>
+        expect not listed.is_empty() and listed.map(each => each.index) == unmatched
+      :no_examples => expect unmatched.is_empty() and examples.is_empty() and size > 0
+    }
+
+    return
+  }
+
+  expect unmatched.is_empty()
+  expect town.groups.size == size and town.groups.all(group => examples.has(group))
+  for at, ask in asks {
+    expect town.gaps[at].gap == count_by_hand(town.groups, ask) - targets[at].total
+  }
+}
+
+fn count_by_hand(homes: [Household], ask: Ask) -> Int {
+  var count = 0
+  for home in homes {
+    match ask {
+      :renters(_) => if home.shared == :rented { count += 1 }
+      :aged(from, to, _) => count += home.members.count(age => from <= age <= to)
+    }
+  }
+
+  count
 }

@@ -1,0 +1,39 @@
+import synthpop { Options }
+
+test "ten thousand households from 300 biased examples meet the census" {
+  var rng = random.new(each(1..=3))
+  examples = survey(300, edit rng)
+  targets = census(10_000, edit rng)
+  town = synthpop.synthesize(examples, targets, 10_000, edit rng)
+
+  expect town.groups.size == 10_000
+  expect town.gaps.size == 35 and town.gaps.all(each => each.gap.abs() <= 2)
+
+  // The fit doesn't come from copying a handful of examples.
+  expect Set.of(town.sources).size >= 290
+}
+
+test "rescaling does most of the work, and swaps do the rest" {
+  var rng = random.new(1)
+  examples = survey(300, edit rng)
+  targets = census(10_000, edit rng)
+
+  stages = [Options { max_rounds: 0, max_swaps: 0 }, Options { max_swaps: 0 }, Options {}]
+  [unfitted, rounded, swapped] = stages.map(options => {
+    synthpop.synthesize(examples, targets, 10_000, edit rng, options).gaps
+      .sum(each => each.gap.abs())
+  }) else panic("there are three stages")
+
+  expect unfitted > 10_000 and rounded < 200 and swapped < rounded / 5
+}
+
+test "totals that are each off by up to 5% are each met to within 10%" {
+  var rng = random.new(1)
+  examples = survey(300, edit rng)
+  var targets = census(10_000, edit rng)
+  blur(edit targets, edit rng)
+  town = synthpop.synthesize(examples, targets, 10_000, edit rng)
+
+  expect town.gaps.all(each => each.gap.abs() * 10 <= each.total)
+  expect Set.of(town.sources).size >= 270
+}
