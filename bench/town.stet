@@ -1,5 +1,5 @@
-// A made-up town, for tests and timing at a real size. Its
-// survey is biased toward small households that own their homes.
+// A made-up town, for tests and timing at a real size. Its survey is biased toward small households
+// that own their homes.
 
 import random
 import synthpop { Group, Target }
@@ -70,10 +70,10 @@ fn categories() -> List<Total> {
     targets.push(Target { name: "size: {size}", total: 0, counts: :groups(has_size(_, size)) })
   }
 
-  for from in 0..90 by 10 {
+  for decade in 0..9 {
     for is_female in [false, true] {
-      name = "{if is_female { "women" } else { "men" }} from {from}"
-      targets.push(Target { name, total: 0, counts: :members(is_in_cohort(_, from, is_female)) })
+      name = "{if is_female { "women" } else { "men" }} from {decade * 10}"
+      targets.push(Target { name, total: 0, counts: :members(is_in_cohort(_, decade, is_female)) })
     }
   }
 
@@ -87,6 +87,6 @@ fn earns(home: Household, band: Int) -> Bool { home.shared.income_band == band }
 fn has_size(home: Household, size: Int) -> Bool { min(home.members.size, 5) == size }
 fn has_job(person: Person) -> Bool { person.has_job }
 
-fn is_in_cohort(person: Person, from: Int, is_female: Bool) -> Bool {
-  from <= person.age < from + 10 and person.is_female == is_female
+fn is_in_cohort(person: Person, decade: Int, is_female: Bool) -> Bool {
+  person.age / 10 == decade and person.is_female == is_female
 }
