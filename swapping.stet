@@ -29,14 +29,14 @@ pub fn improve(
   claim copies.size == old copies.size and copies.sum() == (old copies).sum()
 
   rows = List.filled_by(copies.size, example => entries_for(example, margins))
-  var fit = Fit(copies, margins), misfit = fit.misfit()
+  var fit = Fit(copies, margins)
 
   // The examples take turns to give up one copy, so that none is drained ahead of the others.
   var turns = List.filled_by(copies.size, example => Size(example))
   rng.shuffle(edit turns)
 
   var turn = 0, swaps = 0, turns_since_swap = 0
-  while swaps < max_swaps and turns_since_swap < turns.size and misfit > 0.0 {
+  while swaps < max_swaps and turns_since_swap < turns.size and fit.gaps.any(gap => gap != 0) {
     decreases (max_swaps - swaps, turns.size - turns_since_swap)
 
     leaving = turns[turn]
@@ -48,13 +48,10 @@ pub fn improve(
     trial.remove(rows[leaving])
     entering = trial.best_addition(rows, example => F64(copies[example]) - weights[example])
     trial.add(rows[entering])
-
-    // The misfit is worked out afresh from whole gaps, so rounding errors can't lead in a circle.
-    if trial.misfit() < misfit {
+    if trial.is_better_than(fit) {
       copies[leaving] -= 1
       copies[entering] += 1
       fit = trial
-      misfit = fit.misfit()
       swaps += 1
       turns_since_swap = 0
     }
@@ -82,10 +79,18 @@ fn Fit.new(copies: [Size], margins: [Margin]) -> Fit {
   Fit { gaps, scales: margins.map(margin => 1.0 / F64(max(margin.total, 1))) }
 }
 
-fn Fit.misfit(self) -> F64 {
-  var sum = 0.0
-  for target, gap in @gaps { sum += F64(gap) * F64(gap) * @scales[target] }
-  sum
+// This adds up the changes in the misfit, since a small one could be lost in the whole. The gain
+// has to be more than rounding errors could explain, or the swaps might go round in a circle.
+fn Fit.is_better_than(self, other: Fit) -> Bool {
+  var gain = 0.0, magnitude = 0.0
+  for target, gap in @gaps {
+    before = other.gaps[target]
+    change = F64(before - gap) * F64(before + gap) * @scales[target]
+    gain += change
+    magnitude += change.abs()
+  }
+
+  gain > magnitude * F64(@gaps.size + 4) * F64.epsilon()
 }
 
 fn Fit.add(edit self, row: [Entry]) {

@@ -67,3 +67,7 @@ test "the fit is never worse, and no single swap would better it" (
     }
   }
 }
+
+test "a vast gap doesn't hide a small one" {
+  expect improved([10, 0], [margin(1 << 56, [1, 1]), margin(3, [0, 1])]) == [7, 3]
+}
