@@ -4,9 +4,9 @@
 - **Should a positive target with no matching example stop the run?** SPEC.md only says that it's
   "reported before fitting". Here the call fails and names every such target, since a warning beside
   a population is easy to miss. To go on without them, the caller drops them and calls again.
-- **Which fit is best when the totals can't all be met?** SPEC.md doesn't say. Here it's the one with
-  the least chi-square, the sum of gap² / total, so a gap of 10 matters more in a total of 50 than in
-  one of 5,000. A total of 0 is weighed like a total of 1, and isn't a ban.
+- **Which fit is best when the totals can't all be met?** SPEC.md doesn't say. Here the swaps lower
+  chi-square, the sum of gap² / total, so a gap of 10 matters more in a total of 50 than in one of
+  5,000. A total of 0 is weighed like a total of 1, and isn't a ban.
 
 ## Rules that must always hold
 1. I get exactly as many groups as I asked for.
@@ -15,3 +15,10 @@
 4. Each gap is what I'd find by counting the returned population myself.
 5. The population comes close to my totals when the examples allow it, and swaps never make it worse.
 6. The same input and random numbers give me the same population.
+
+## Other rules
+- All examples start with the same weight. One that's listed twice starts with twice as much.
+- A group may have no members, a size may be 0, and targets may share a name.
+- A refused call uses none of the random numbers.
+- With no examples and a positive target, the refusal is `:unmatched`, even if the size is 0.
+- Reaching `max_rounds` or `max_swaps` isn't a failure. It only leaves wider gaps.

@@ -1,3 +1,101 @@
 # synthpop
 Draws a population of whole households, or other groups, from a few examples, so that it approaches
-known totals for the groups and for their members.
+known totals for the groups and for their members. You supply the examples, the totals and the random
+numbers. You get back exactly as many groups as you asked for, and the gap that's left for each total.
+
+Add it to a Stet program with `stet add PATH/TO/THIS/FOLDER local/synthpop`, and then:
+
+```stet
+import random
+import local/synthpop { Group, Target }
+
+type Tenure = owned | rented
+type Household = Group<Tenure, Int>  // A member is just an age here, but can be any type.
+
+fn is_rented(home: Household) -> Bool { home.shared == :rented }
+fn is_aged(age: Int, from: Int, to: Int) -> Bool { from <= age <= to }
+
+fn main() {
+  survey: List<Household> = [
+    Group { shared: :owned, members: [78] },
+    Group { shared: :owned, members: [41, 39, 9, 6] },
+    Group { shared: :rented, members: [24] },
+    Group { shared: :rented, members: [33, 3] },
+  ]
+
+  targets: List<Target<Tenure, Int>> = [
+    Target { name: "rented homes", total: 3_800, counts: :groups(is_rented) },
+    Target { name: "children", total: 5_200, counts: :members(is_aged(_, 0, 17)) },
+  ]
+
+  var rng = random.new(2027)
+  town = synthpop.synthesize(survey, targets, 10_000, edit rng)
+
+  Console.print("{town.groups.size} households")
+  for each in town.gaps { Console.print("{each.name}: {each.count}, gap {each.gap}") }
+}
+```
+```text
+10000 households
+rented homes: 3800, gap 0
+children: 5200, gap 0
+```
+demo/main.stet is a longer one. Build it with `stet build demo/main.stet -o tmp/demo`.
+
+## The calls
+`synthesize(examples, targets, size, edit rng, options)` returns a `Population`:
+
+| Field | What it holds |
+|-|-|
+| `groups` | `size` copies of examples, in a random order |
+| `sources` | For each group, the index of the example that it's a copy of |
+| `gaps` | For each target, its `name`, its `total`, the `count` that was reached, and `gap`, which is `count - total` |
+
+It fails with `:unmatched(targets)` if any positive target matches no example, and lists them all by
+index and name. Otherwise it fails only with `:no_examples`, if you ask for groups and give it none.
+
+A target counts the `:groups` or the `:members` that pass a test. The test is a named function, with
+`_` for the thing that's tested if it has other arguments. A group's test can look at its members.
+Targets may overlap, and needn't cover everyone.
+
+`options` may be left out. `Options { max_rounds, max_swaps }` limits the work, by default to 10,000
+rounds of rescaling and as many swaps as help.
+
+`measure(groups, targets)` returns the gaps for any groups, such as for totals that you held back.
+
+## How it fits
+1. **Rescale.** Each example has a weight, which is scaled toward each total in turn, round after
+   round. If the totals can be met, this approaches the most even weights that meet them.
+2. **Round.** Each weight is rounded up or down at random, fairly, so that the copies add up to `size`.
+3. **Swap.** A copy of one example is replaced by a copy of another for as long as that lowers the
+   sum of gap² / total. It stops where no single swap helps, which may be just short of a perfect fit.
+
+**Read the gaps.** Totals that conflict, or that the examples can't reach, aren't refused: you get a
+compromise. It may lean on a few extreme examples, and `sources` shows if it does.
+
+bench/main.stet times a made-up town with 35 targets. On one core:
+
+| Examples | Households | Totals that agree | Totals each off by up to 5% |
+|-:|-:|-:|-:|
+| 300 | 10,000 | 0.03 s, no gap over 1 | 0.1 s |
+| 300 | 1,000,000 | 0.7 s, no gap over 1 | 10 s |
+| 5,000 | 100,000 | 0.7 s, no gap over 1 | 8 s |
+
+## What's proved
+These hold for every call that ends without a panic:
+- The population has exactly the requested number of groups.
+- Each group is identical to the example that `sources` names.
+- The call fails exactly in the two cases above, and before any fitting. The list of unmatched targets
+  has all of them, and no others.
+- Every reported count and gap equals a recount of the returned groups. The same goes for `measure`.
+
+The code is generic. The proofs are checked for groups of Ints with any tests that don't panic, and
+for the demo's and the benchmark's types.
+
+## What's only tested
+- How close the fit is: on small cases with known answers, and on the town of 10,000.
+- That rounding is fair, and moves each weight by less than one copy.
+- That swaps never make the fit worse, and go on until no single swap would better it.
+- That the same input and random numbers give the same population.
+- That it doesn't panic. Some indexes and sums are checked at run time, and so is that the weights
+  are usable numbers. The population has to fit in memory.
