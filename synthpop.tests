@@ -33,6 +33,22 @@ fn run(
   synthesize(examples, targets, size, edit rng)
 }
 
+// Returns how many copies of each example the population has.
+fn copies_made(
+  examples: [Household],
+  targets: [Total],
+  size: Size,
+  seed: Int,
+  options: Options = Options {},
+) -> List<Int> {
+  var rng = random.new(seed), copies = List.filled(examples.size, 0)
+  for source in synthesize(examples, targets, size, edit rng, options).sources {
+    copies[source] += 1
+  }
+
+  copies
+}
+
 fn street() -> List<Household> {
   [
     household(:owned, [70]),
@@ -137,17 +153,20 @@ test "with no rounds and no swaps, the totals are only measured" {
 
 type Ask = renters(Size) | aged(u8, u8, Size)
 
+fn Ask.target(self) -> Total {
+  match self {
+    :renters(total) => renters(total)
+    :aged(from, to, total) => aged(from, to, total)
+  }
+}
+
 test "any request gets true copies and true gaps, or a fair refusal" (
   examples: List<Household>,
   asks: List<Ask>,
   size: u8,
   seed: u8,
 ) {
-  targets = asks.map(ask => match ask {
-    :renters(total) => renters(total)
-    :aged(from, to, total) => aged(from, to, total)
-  })
-
+  targets = asks.map(ask => ask.target())
   var unmatched = List<Size>()
   for at, ask in asks {
     if targets[at].total > 0 and count_by_hand(examples, ask) == 0 { unmatched.push(at) }
@@ -180,4 +199,73 @@ fn count_by_hand(homes: [Household], ask: Ask) -> Int {
   }
 
   count
+}
+
+// This is chi-square as NOTES.md defines it, for these numbers of copies of the examples.
+fn misfit(copies: [Int], examples: [Household], asks: [Ask]) -> F64 {
+  asks.sum(ask => {
+    total = ask.target().total
+    var gap = -total
+    for at, count in copies { gap += count * count_by_hand(examples[at..at + 1], ask) }
+    F64(gap * gap) / F64(max(total, 1))
+  })
+}
+
+type Few = Int where 0 <= it <= 3
+type Dozens = Int where 0 <= it <= 60
+type Decades = List<Few> where it.size <= 4
+
+// The inputs are small and overlap, so that most totals matter and many conflict.
+test "swaps never make a population's fit worse, and by default go on until none would help" (
+  homes: [(Tenure, Decades); 4],
+  totals: [Dozens; 4],
+  size: Dozens,
+  max_rounds: Few,
+  seed: u8,
+) {
+  examples = homes.map(((tenure, decades)) => household(tenure, decades.map(each => u8(each * 10))))
+  asks = [
+    Ask.renters(totals[0]),
+    :aged(0, 10, totals[1]),
+    :aged(10, 20, totals[2]),
+    :aged(0, 30, totals[3]),
+  ].filter(ask => count_by_hand(examples, ask) > 0)
+
+  targets = asks.map(ask => ask.target())
+  for rounds in [Size(max_rounds), 100] {
+    // The seed is the same, so each run makes the swaps of the one before, and then more.
+    stages = [0, 1, 2, 3, Options {}.max_swaps].map(max_swaps => {
+      copies_made(examples, targets, size, seed, Options { max_rounds: rounds, max_swaps })
+    })
+
+    misfits = stages.map(copies => misfit(copies, examples, asks))
+    for at in 1..stages.size {
+      expect stages[at] == stages[at - 1] or misfits[at] < misfits[at - 1]
+    }
+
+    for leaving in 0..4 {
+      if stages[4][leaving] == 0 { continue }
+      for entering in 0..4 {
+        var other = copy stages[4]
+        other[leaving] -= 1
+        other[entering] += 1
+        expect misfits[4] <= misfit(other, examples, asks) + 1e-9
+      }
+    }
+  }
+}
+
+test "by default, swaps go on for as long as they help" {
+  // With no rescaling, this takes 50,000 swaps.
+  examples = [household(:owned, [70]), household(:rented, [24])]
+  expect copies_made(examples, [renters(0)], 100_000, 1, Options { max_rounds: 0 }) == [100_000, 0]
+  expect copies_made(examples, [renters(0)], 100_000, 1, Options { max_rounds: 0, max_swaps: 7 })
+    == [50_007, 49_993]
+
+  // No run is long enough to find a far higher limit, so this checks that it's the largest Size.
+  expect Size.of(Options {}.max_swaps + 1) is none
+}
+
+test "by default, there are up to 10,000 rounds of rescaling" {
+  expect Options {}.max_rounds == 10_000
 }

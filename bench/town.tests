@@ -37,3 +37,27 @@ test "totals that are each off by up to 5% are each met to within 10%" {
   expect town.gaps.all(each => each.gap.abs() * 10 <= each.total)
   expect Set.of(town.sources).size >= 270
 }
+
+test "when the totals conflict, no single swap would better the town's fit" {
+  var rng = random.new(1)
+  examples = survey(300, edit rng)
+  var targets = census(10_000, edit rng)
+  blur(edit targets, edit rng)
+  town = synthpop.synthesize(examples, targets, 10_000, edit rng)
+
+  alone = examples.map(example => synthpop.measure([example], targets))
+  var best_gain = 0.0
+  for leaving in Set.of(town.sources) {
+    for entering in 0..examples.size {
+      var gain = 0.0
+      for at, each in town.gaps {
+        after = each.gap - alone[leaving][at].count + alone[entering][at].count
+        gain += F64(each.gap * each.gap - after * after) / F64(max(each.total, 1))
+      }
+
+      best_gain = max(best_gain, gain)
+    }
+  }
+
+  expect town.gaps.any(each => each.gap != 0) and best_gain < 1e-12
+}
