@@ -71,3 +71,25 @@ test "the fit is never worse, and no single swap would better it" (
 test "a vast gap doesn't hide a small one" {
   expect improved([10, 0], [margin(1 << 56, [1, 1]), margin(3, [0, 1])]) == [7, 3]
 }
+
+test "of swaps that fit equally well, it makes the one that the fitted weights ask for" {
+  // The last three examples look alike to the target, and start with no copies.
+  margins = [margin(6, [0, 1, 1, 1])]
+  for wanted in [[4, 1, 2, 3], [4, 3, 2, 1], [4, 0, 6, 0]] {
+    var copies: List<Size> = [10, 0, 0, 0], rng = random.new(each(1..=3))
+    improve(edit copies, margins, wanted.map(count => F64(count)), no_limit, edit rng)
+    expect copies == wanted.map(count => Size(count))
+  }
+}
+
+test "the fitted weights only settle ties, and never outweigh a better fit" {
+  var copies: List<Size> = [1, 0, 0], rng = random.new(1)
+  improve(edit copies, [margin(3, [0, 2, 3])], [0.0, 1.0, 0.0], 1, edit rng)
+  expect copies == [0, 0, 1]
+}
+
+test "any example may be the first to give up a copy" {
+  firsts = List.filled_by(30, seed => improved([1, 1, 1, 0], [margin(1, [0, 0, 0, 1])], seed: seed))
+  expect Set.of(firsts)
+    == Set.of([[0, 1, 1, 1], [1, 0, 1, 1], [1, 1, 0, 1]].map(all => all.map(n => Size(n))))
+}

@@ -269,3 +269,21 @@ test "by default, swaps go on for as long as they help" {
 test "by default, there are up to 10,000 rounds of rescaling" {
   expect Options {}.max_rounds == 10_000
 }
+
+test "a tie between swaps goes to the example that rescaling gave more weight" {
+  // One child and three are equally far from two. Their weights are about 0.2 and 0.6.
+  one = household(:owned, [5])
+  three = household(:owned, [5, 6, 7])
+  (examples, heavier) =
+    each(([household(:owned, [40]), one, three], 2), ([household(:owned, [40]), three, one], 1))
+
+  var swapped = 0
+  for seed in 0..50 {
+    if copies_made(examples, [children(2)], 1, seed, Options { max_swaps: 0 })[0] == 1 {
+      expect copies_made(examples, [children(2)], 1, seed)[heavier] == 1
+      swapped += 1
+    }
+  }
+
+  expect swapped > 0
+}
