@@ -82,6 +82,10 @@ test "of swaps that fit equally well, it makes the one that the fitted weights a
   }
 }
 
+test "a tie that the weights don't settle goes to the example that's listed first" {
+  expect improved([1, 0, 0], [margin(1, [0, 1, 1])], seed: each(1..=3)) == [0, 1, 0]
+}
+
 test "the fitted weights only settle ties, and never outweigh a better fit" {
   var copies: List<Size> = [1, 0, 0], rng = random.new(1)
   improve(edit copies, [margin(3, [0, 2, 3])], [0.0, 1.0, 0.0], 1, edit rng)

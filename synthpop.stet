@@ -80,7 +80,10 @@ pub fn synthesize<Shared: Owned + Copy, Member: Owned + Copy>(
     succeeds
   }
 
-  claim if fails { draw never called }
+  // A refusal comes before any fitting, and uses none of the random numbers.
+  claim draw.calls.size == if fails { 0 } else { 1 }
+  claim never uses fitting.fit_weights except [draw]
+  claim if fails { identical(rng, old rng) }
 
   unmatched = find_unmatched(examples, targets)
   if not unmatched.is_empty() { fail :unmatched(unmatched) }
@@ -191,7 +194,7 @@ pub spec fn is_unmatched<Shared: Owned, Member: Owned>(
   }
 }
 
-// The list has all of the unmatched targets, and no others.
+// The list has all of the unmatched targets and no others, each once and in the targets' order.
 pub spec fn lists_unmatched<Shared: Owned, Member: Owned>(
   listed: [Unmatched],
   examples: [Group<Shared, Member>],
@@ -205,4 +208,5 @@ pub spec fn lists_unmatched<Shared: Owned, Member: Owned>(
     and every index, target in targets {
       if is_unmatched(target, examples) { listed.any(each => each.index == index) }
     }
+    and every at in 1..listed.size { listed[at - 1].index < listed[at].index }
 }

@@ -106,6 +106,20 @@ test "with no examples, only an empty population can be made" {
   ])
 }
 
+test "a refusal for having no examples uses no random number" {
+  var rng = random.new(1), untouched = random.new(1)
+  expect synthesize(List<Household>(), [renters(0)], 1, edit rng) fails :no_examples
+  expect rng.next() == untouched.next()
+}
+
+test "unmatched targets that share a name are each listed, in order" {
+  expect run([household(:owned, [70])], [renters(3), children(1), renters(3)], 1) fails :unmatched([
+    Unmatched { index: 0, name: "renters" },
+    Unmatched { index: 1, name: "children" },
+    Unmatched { index: 2, name: "renters" },
+  ])
+}
+
 test "an empty population still reports its gaps" {
   town = run(street(), [renters(4)], 0)
   expect town.groups.is_empty() and town.gaps[0].gap == -4
@@ -286,4 +300,52 @@ test "a tie between swaps goes to the example that rescaling gave more weight" {
   }
 
   expect swapped > 0
+}
+
+test "an example that's listed twice starts with twice the weight" {
+  lodger = household(:rented, [24])
+  examples = [lodger, household(:rented, [33, 3]), lodger, household(:owned, [70])]
+  expect run(examples, [], 100).groups.count(group => group == lodger) == 50
+
+  // It keeps that lead over an example that the targets treat alike.
+  town = run(examples, [renters(90)], 100, seed: each(1..=3))
+  expect examples.map(example => town.groups.count(group => group == example)) == [60, 30, 60, 10]
+}
+
+// Expects that over many seeds, each example gets its weight on average, and that it never gets a
+// whole copy more or less than that.
+fn expect_fair(targets: [Total], size: Size, options: Options, weights: [F64]) {
+  var sums = [0; 4]
+  for seed in 0..4_000 {
+    for at, count in copies_made(street(), targets, size, seed, options) {
+      expect (F64(count) - weights[at]).abs() < 1.0
+      sums[at] += count
+    }
+  }
+
+  // The standard error is at most 0.008.
+  for at, weight in weights { expect (F64(sums[at]) / 4_000.0 - weight).abs() < 0.03 }
+}
+
+test "with no targets, the copies that are left over are shared fairly" {
+  expect_fair([], 5, Options {}, [1.25; 4])
+}
+
+test "the fitted weights are rounded fairly" {
+  // These weights give five children among ten homes. Each child scales its home's weight by 2/3.
+  weights = [45.0 / 14.0, 10.0 / 7.0, 45.0 / 14.0, 15.0 / 7.0]
+  expect_fair([children(5)], 10, Options { max_swaps: 0 }, weights)
+  expect_fair([renters(3)], 10, Options { max_swaps: 0 }, [3.5, 3.5, 1.5, 1.5])
+}
+
+test "any example is as likely to come first in the population, or last" {
+  var firsts = [0; 4], lasts = [0; 4]
+  for seed in 0..4_000 {
+    sources = run(street(), [], 8, seed).sources
+    firsts[sources[0]] += 1
+    lasts[sources[7]] += 1
+  }
+
+  // The standard error is 27.
+  expect firsts.all(count => 900 < count < 1_100) and lasts.all(count => 900 < count < 1_100)
 }
