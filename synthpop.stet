@@ -164,9 +164,20 @@ pub spec fn recount<Shared: Owned, Member: Owned>(
   target: Target<Shared, Member>,
 ) -> Int {
   match target.counts {
-    :groups(matches) => groups.count(group => matches(group))
-    :members(matches) => groups.sum(group => group.members.count(member => matches(member)))
+    :groups(_) => groups.count(group => target.counts_group(group))
+    :members(_) => groups.sum(group => group.members.count(member => target.counts_member(member)))
   }
+}
+
+// Only `recount` calls these two. If its closures called a user's test directly, they'd have to be
+// proved not to panic, which rules out a test that might overflow. But a claim may suppose that an
+// ordinary function returns, and the code has already run the same test on the same values.
+fn Target.counts_group(self, group: Group<Shared, Member>) -> Bool {
+  @counts is :groups(matches) and matches(group)
+}
+
+fn Target.counts_member(self, member: Member) -> Bool {
+  @counts is :members(matches) and matches(member)
 }
 
 pub spec fn are_true_gaps<Shared: Owned, Member: Owned>(
