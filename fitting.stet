@@ -30,6 +30,8 @@ pub fn fit_weights(
   require example_count > 0 and size > 0
   require every margin in margins { margin.amounts.size == example_count }
   claim result.size == example_count
+  claim never panics
+  claim terminates
 
   // The size comes last, since it has to be met even if the targets can't be.
   var goals = margins.map(goal_for)
@@ -45,7 +47,15 @@ pub fn fit_weights(
   weights
 }
 
+spec fn Goal.is_within(self, example_count: Int) -> Bool {
+  every band in @bands {
+    every example in band.examples { example < example_count }
+  }
+}
+
 fn goal_for(margin: Margin) -> Goal {
+  claim result.is_within(margin.amounts.size)
+
   var by_amount = Map<Size, List<Size>>()
   for example, amount in margin.amounts {
     if amount > 0 { by_amount.get_or_insert(amount, []).push(example) }
@@ -57,6 +67,8 @@ fn goal_for(margin: Margin) -> Goal {
 
 // Moves the weights toward this total, and returns how far from it they were.
 fn Goal.rescale(self, edit weights: [F64]) -> F64 {
+  proved require @is_within(weights.size)
+
   parts = @bands.map(band => band.amount * band.examples.sum(example => weights[example]))
   step = @step(parts)
   for band in @bands {
@@ -72,6 +84,8 @@ fn Goal.rescale(self, edit weights: [F64]) -> F64 {
 // Returns the logarithm of the factor for an amount of 1, given each band's part of the count. It's
 // one step of Newton's method, which is exact if there's only one band.
 fn Goal.step(self, parts: [F64]) -> F64 {
+  require parts.size == @bands.size
+
   if @total == 0.0 { return -F64.infinity() }
 
   var count = 0.0, moment = 0.0, ceiling = F64.infinity()

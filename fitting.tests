@@ -36,12 +36,28 @@ test "with no rounds, the weights stay equal" {
 }
 
 test "whatever the totals, the weights are positive and add up to the size" (
-  rows: List<(Size, [u16; 4])>,
+  rows: List<(Size, [Size; 4])>,
   size: Size,
 ) {
-  margins = rows.map(((total, amounts)) => margin(total, amounts.map(amount => Size(amount))))
+  margins = rows.map(((total, amounts)) => margin(total, copy amounts[..]))
   wanted = max(size, 1)
   weights = fit_weights(margins, 4, wanted, 200)
   expect weights.all(weight => weight > 0.0)
   expect (weights.sum(weight => weight) / F64(wanted) - 1.0).abs() < 1e-9
+}
+
+// Rounding panics on weights that aren't usable, and no proof rules that out. These go to the ends
+// of every range, and run long enough for conflicting totals to push a weight to its floor.
+test "the weights stay usable for the most extreme totals, groups and sizes" {
+  totals: List<Size> = [0, 1, 1 << 56]
+  amounts: List<Size> = [0, 1, 1 << 48]
+  size = each(1, 1 << 56)
+  first = margin(each(totals), [each(amounts), each(amounts), 1])
+  for total in totals {
+    for amount in amounts {
+      weights = fit_weights([first, margin(total, [amount, 2, 0])], 3, size, 1_000)
+      expect weights.all(weight => weight > 0.0)
+      expect (weights.sum(weight => weight) / F64(size) - 1.0).abs() < 1e-9
+    }
+  }
 }

@@ -10,24 +10,31 @@ const ticket_count = 1 << 52
 // or all zero. Each gets its exact share rounded up or down, and on average the exact share itself.
 pub fn round_to_copies(weights: [F64], size: Size, edit rng: random.Rng) -> List<Size> {
   claim result.size == weights.size and result.sum() == size
+  claim never panics except [unusable_weights]
 
   total = weights.sum(weight => weight)
   tickets = weights.map(weight => {
     share = weight / total * F64(ticket_count)
-    Size(share.to_int(0, ticket_count) else panic("a weight isn't a share of the total"))
+    Size(share.to_int(0, ticket_count) else unusable_weights())
   })
 
-  share_out(tickets, size, edit rng)
+  whole = Size.of(tickets.sum(held => i128(held))) else unusable_weights()
+  if whole == 0 { unusable_weights() }
+  share_out(tickets, whole, size, edit rng)
 }
+
+// Rescaling keeps the weights positive and finite, but that's only tested, since the prover can't
+// follow `exp` and `ln`. Carrying on with a NaN would hide a bug behind a poor fit.
+pub fn unusable_weights() -> never { panic("the weights aren't shares of a positive total") }
 
 // This is systematic sampling: each example's leftover fraction is carried on to the next, starting
 // from a random fraction. The order is random too, or an example's luck would depend on its
 // neighbors in the caller's list.
-fn share_out(tickets: [Size], size: Size, edit rng: random.Rng) -> List<Size> {
-  require tickets.sum() > 0
+fn share_out(tickets: [Size], whole: Size, size: Size, edit rng: random.Rng) -> List<Size> {
+  require whole > 0
+  proved require whole == tickets.sum()
   claim result.size == tickets.size and result.sum() == size
 
-  whole = tickets.sum()
   var turns = List.filled_by(tickets.size, example => (example, tickets[example]))
   rng.shuffle(edit turns)
 
@@ -38,6 +45,13 @@ fn share_out(tickets: [Size], size: Size, edit rng: random.Rng) -> List<Size> {
     invariant copies.sum() * whole + carry == start + size * turns[..at].sum(turn => turn.1)
 
     due = i128(size) * held + carry
+    prove example < copies.size
+    prove turns.sum(turn => turn.1) == whole
+    prove turns[..at].sum(turn => turn.1) + held <= whole
+    prove size * (turns[..at].sum(turn => turn.1) + held) <= size * whole
+    prove (copies.sum() + due / whole) * whole < (size + 1) * whole
+    prove copies.sum() + due / whole <= size
+    prove copies[example] <= copies.sum()
     copies[example] += Size(due / whole)
     carry = Int(due % whole)
   }
