@@ -4,14 +4,17 @@
 // proportion to its size, and a small category isn't wiped out to please a large one.
 
 import random
-import ./margins { Margin }
+import ./margins { Margin, as_count, too_many_members }
 
 // A copy of some example adds `amount` to the count of the target at this index.
 type Entry { target: Size, amount: Size }
 
+// A count less its total.
+type Gap = Int where -(1 << 56) <= it <= 1 << 56
+
 // How far the population is from each target.
 type Fit {
-  gaps: List<Int>,
+  gaps: List<Gap>,
   scales: List<F64>,  // A squared gap is multiplied by its target's scale.
 }
 
@@ -26,7 +29,15 @@ pub fn improve(
 ) {
   require weights.size == copies.size
   require every margin in margins { margin.amounts.size == copies.size }
+  proved require copies.sum() <= 1 << 56
   claim copies.size == old copies.size and copies.sum() == (old copies).sum()
+  claim never panics except [too_many_members]
+  claim terminates
+
+  // A perfect fit is left alone.
+  claim if every margin in margins { count_for(old copies, margin) == margin.total } {
+    copies == old copies
+  }
 
   rows = List.filled_by(copies.size, example => entries_for(example, margins))
   var fit = Fit(copies, margins)
@@ -38,19 +49,38 @@ pub fn improve(
   var turn = 0, swaps = 0, turns_since_swap = 0
   while swaps < max_swaps and turns_since_swap < turns.size and fit.gaps.any(gap => gap != 0) {
     decreases (max_swaps - swaps, turns.size - turns_since_swap)
+    invariant copies.size == rows.size and copies.sum() == (old copies).sum()
+
+    // The gaps are kept up to date swap by swap, and never drift from a recount.
+    invariant fit.is_true_of(copies, margins)
 
     leaving = turns[turn]
     turn = (turn + 1) % turns.size
     turns_since_swap += 1
     if copies[leaving] == 0 { continue }
 
+    prove every margin in margins { margin.amounts[leaving] <= count_for(copies, margin) } by {
+      has_each_amount(copies, margin, leaving)
+    }
+
     var trial = copy fit
     trial.remove(rows[leaving])
     entering = trial.best_addition(rows, example => F64(copies[example]) - weights[example])
     trial.add(rows[entering])
     if trial.is_better_than(fit) {
+      spec before = copies
       copies[leaving] -= 1
+      spec between = copies
+      prove copies[entering] <= copies.sum()
       copies[entering] += 1
+      prove every margin in margins {
+        count_for(copies, margin)
+          == count_for(before, margin) - margin.amounts[leaving] + margin.amounts[entering]
+      } by {
+        one_more_copy(between, before, margin, leaving)
+        one_more_copy(between, copies, margin, entering)
+      }
+
       fit = trial
       swaps += 1
       turns_since_swap = 0
@@ -60,8 +90,17 @@ pub fn improve(
 
 // Leaves out the targets that the example adds nothing to, which are usually most of them.
 fn entries_for(example: Size, margins: [Margin]) -> List<Entry> {
+  proved require every margin in margins { example < margin.amounts.size }
+  claim is_within(result, margins.size)
+  claim every target, margin in margins { added_by(result, target) == margin.amounts[example] }
+
   var entries = List<Entry>()
   for target, margin in margins {
+    invariant is_within(entries, margins.size)
+    invariant every at, each in margins {
+      added_by(entries, at) == if at < target { each.amounts[example] } else { 0 }
+    }
+
     amount = margin.amounts[example]
     if amount > 0 { entries.push(Entry { target, amount }) }
   }
@@ -70,18 +109,32 @@ fn entries_for(example: Size, margins: [Margin]) -> List<Entry> {
 }
 
 fn Fit.new(copies: [Size], margins: [Margin]) -> Fit {
-  gaps = margins.map(margin => {
-    var count = 0
-    for example, amount in margin.amounts { count += copies[example] * amount }
-    count - margin.total
-  })
+  proved require every margin in margins { margin.amounts.size == copies.size }
+  claim result.is_true_of(copies, margins)
 
+  gaps = margins.map(margin => gap_for(copies, margin))
   Fit { gaps, scales: margins.map(margin => 1.0 / F64(max(margin.total, 1))) }
+}
+
+fn gap_for(copies: [Size], margin: Margin) -> Gap {
+  require margin.amounts.size == copies.size
+  claim result == count_for(copies, margin) - margin.total
+
+  var count: Size = 0
+  for example, amount in margin.amounts {
+    invariant count == range_list(0, example).sum(at => part_of(copies, margin, at))
+
+    count = as_count(i128(copies[example]) * amount + count)
+  }
+
+  count - margin.total
 }
 
 // This adds up the changes in the misfit, since a small one could be lost in the whole. The gain
 // has to be more than rounding errors could explain, or the swaps might go round in a circle.
 fn Fit.is_better_than(self, other: Fit) -> Bool {
+  require other.gaps.size == @gaps.size and @scales.size == @gaps.size
+
   var gain = 0.0, magnitude = 0.0
   for target, gap in @gaps {
     before = other.gaps[target]
@@ -94,17 +147,42 @@ fn Fit.is_better_than(self, other: Fit) -> Bool {
 }
 
 fn Fit.add(edit self, row: [Entry]) {
-  for entry in row { @gaps[entry.target] += entry.amount }
+  proved require is_within(row, @gaps.size)
+  claim @gaps.size == old @gaps.size
+  claim every target, gap in @gaps { gap == (old @gaps)[target] + added_by(row, target) }
+
+  for at, entry in row {
+    invariant @gaps.size == old @gaps.size
+    invariant every target, gap in @gaps {
+      gap == (old @gaps)[target] + added_by(row[..at], target)
+    }
+
+    @gaps[entry.target] = Gap.of(@gaps[entry.target] + entry.amount) else too_many_members()
+  }
 }
 
 fn Fit.remove(edit self, row: [Entry]) {
-  for entry in row { @gaps[entry.target] -= entry.amount }
+  proved require is_within(row, @gaps.size)
+  proved require every target, gap in @gaps { gap - added_by(row, target) >= -(1 << 56) }
+  claim @gaps.size == old @gaps.size
+  claim every target, gap in @gaps { gap == (old @gaps)[target] - added_by(row, target) }
+
+  for at, entry in row {
+    invariant @gaps.size == old @gaps.size
+    invariant every target, gap in @gaps {
+      gap == (old @gaps)[target] - added_by(row[..at], target)
+    }
+
+    prove added_by(row[..at], entry.target) + entry.amount <= added_by(row, entry.target)
+    @gaps[entry.target] -= entry.amount
+  }
 }
 
 // Returns the example whose copy would leave the least misfit. Of those that tie, as examples that
 // the targets can't tell apart do, it's the one with the least surplus.
-fn Fit.best_addition(self, rows: [List<Entry>], surplus: fn(Size) -> F64) -> Size {
+inline fn Fit.best_addition(self, rows: [List<Entry>], surplus: fn(Size) -> F64) -> Size {
   require rows.size > 0
+  proved require @scales.size == @gaps.size and every row in rows { is_within(row, @gaps.size) }
   claim result < rows.size
 
   var best: Size = 0, least = F64.infinity()
@@ -121,8 +199,49 @@ fn Fit.best_addition(self, rows: [List<Entry>], surplus: fn(Size) -> F64) -> Siz
 
 // Returns how much adding a copy would raise the misfit: (gap + amount)² - gap², for each target.
 fn Fit.rise_from(self, row: [Entry]) -> F64 {
+  proved require @scales.size == @gaps.size and is_within(row, @gaps.size)
+
   row.sum(entry => {
     amount = F64(entry.amount)
     amount * (2.0 * F64(@gaps[entry.target]) + amount) * @scales[entry.target]
   })
+}
+
+// What these numbers of copies add to the target's count.
+pub spec fn count_for(copies: [Size], margin: Margin) -> Int {
+  range_list(0, copies.size).sum(example => part_of(copies, margin, example))
+}
+
+pub spec fn part_of(copies: [Size], margin: Margin, example: Int) -> Int {
+  (copies.get(example) else 0) * (margin.amounts.get(example) else 0)
+}
+
+spec fn Fit.is_true_of(self, copies: [Size], margins: [Margin]) -> Bool {
+  @gaps.size == margins.size and @scales.size == margins.size and every target, margin in margins {
+    @gaps[target] == count_for(copies, margin) - margin.total
+  }
+}
+
+spec fn is_within(row: [Entry], target_count: Int) -> Bool {
+  every entry in row { entry.target < target_count }
+}
+
+spec fn added_by(row: [Entry], target: Int) -> Int {
+  row.sum(entry => if entry.target == target { Int(entry.amount) } else { 0 })
+}
+
+proof fn has_each_amount(copies: [Size], margin: Margin, example: Size) {
+  require example < copies.size == margin.amounts.size and copies[example] > 0
+  claim margin.amounts[example] <= count_for(copies, margin)
+
+  prove every at in 0..copies.size { part_of(copies, margin, at) >= 0 }
+
+  sum_without(range_list(0, copies.size), example, at => part_of(copies, margin, at))
+  prove range_list(0, copies.size).without(example).sum(at => part_of(copies, margin, at)) >= 0
+}
+
+proof fn one_more_copy(fewer: [Size], more: [Size], margin: Margin, example: Size) {
+  require example < fewer.size and fewer.size == more.size == margin.amounts.size
+  require every at, count in more { count == fewer[at] + Int(at == example) }
+  claim count_for(more, margin) == count_for(fewer, margin) + margin.amounts[example]
 }
