@@ -28,7 +28,7 @@ pub fn fit_weights(
   max_rounds: Size,
 ) -> List<F64> {
   require example_count > 0 and size > 0
-  require every margin in margins { margin.amounts.size == example_count }
+  proved require every margin in margins { margin.amounts.size == example_count }
   claim result.size == example_count
   claim never panics
   claim terminates

@@ -1,7 +1,9 @@
 // Has the prover check the package's claims for kinds of use that its other programs don't make.
 
 import random
-import ./synthpop { Group, Population, Target }
+import ./margins
+import ./rounding
+import ./synthpop { Group, Options, Population, Target }
 
 pub data Home { monthly_rent: Int }
 pub data Person { age: Int }
@@ -28,3 +30,28 @@ pub fn synthesize_by_tests_that_may_panic(
 
   synthpop.synthesize(examples, targets, size, edit rng)
 }
+
+// `draw` claims this of the fitting. Here it's claimed of a whole call, with all that it uses from
+// std. These types differ from those above, so that no test that may panic fits them.
+pub fn synthesize_by_safe_tests(
+  examples: [Group<Bool, u8>],
+  targets: [Target<Bool, u8>],
+  size: Size,
+  edit rng: random.Rng,
+  options: Options,
+) -> Population<Bool, u8> {
+  claim never panics except [rounding.unusable_weights, margins.too_many_members]
+  claim terminates
+
+  synthpop.synthesize(examples, targets, size, edit rng, options)
+}
+
+pub fn safe_targets(total: Size, age: u8) -> List<Target<Bool, u8>> {
+  [
+    Target { name: "rented", total, counts: :groups(is_rented) },
+    Target { name: "younger", total, counts: :members(is_under(_, age)) },
+  ]
+}
+
+fn is_rented(home: Group<Bool, u8>) -> Bool { home.shared }
+fn is_under(age: u8, limit: u8) -> Bool { age < limit }

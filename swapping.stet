@@ -28,7 +28,7 @@ pub fn improve(
   edit rng: random.Rng,
 ) {
   require weights.size == copies.size
-  require every margin in margins { margin.amounts.size == copies.size }
+  proved require every margin in margins { margin.amounts.size == copies.size }
   proved require copies.sum() <= 1 << 56
   claim copies.size == old copies.size and copies.sum() == (old copies).sum()
   claim never panics except [too_many_members]
@@ -46,9 +46,9 @@ pub fn improve(
   var turns = List.filled_by(copies.size, example => Size(example))
   rng.shuffle(edit turns)
 
-  var turn = 0, swaps = 0, turns_since_swap = 0
-  while swaps < max_swaps and turns_since_swap < turns.size and fit.gaps.any(gap => gap != 0) {
-    decreases (max_swaps - swaps, turns.size - turns_since_swap)
+  var turn = 0, swaps_left = max_swaps, turns_since_swap = 0
+  while swaps_left > 0 and turns_since_swap < turns.size and fit.gaps.any(gap => gap != 0) {
+    decreases (swaps_left, turns.size - turns_since_swap)
     invariant copies.size == rows.size and copies.sum() == (old copies).sum()
 
     // The gaps are kept up to date swap by swap, and never drift from a recount.
@@ -82,7 +82,7 @@ pub fn improve(
       }
 
       fit = trial
-      swaps += 1
+      swaps_left -= 1
       turns_since_swap = 0
     }
   }

@@ -3,9 +3,12 @@
 
 pub module
 
+// This covers the modules that it imports too. `draw` names the two panics that are left.
+must only panic explicitly
+
 import random
 import ./fitting
-import ./margins { Margin }
+import ./margins { Margin, as_count, too_many_members }
 import ./rounding
 import ./swapping
 
@@ -62,7 +65,7 @@ pub fn synthesize<Shared: Owned + Copy, Member: Owned + Copy>(
   size: Size,
   edit rng: random.Rng,
   options: Options = Options {},
-) -> Population<Shared, Member> fails Refusal {
+) -> Population<Shared, Member> fails Refusal uses nothing {
   claim if succeeds { result.groups.size == size and result.sources.size == size }
   claim if succeeds {
     every at, source in result.sources {
@@ -124,7 +127,10 @@ fn draw(
   options: Options,
 ) -> List<Size> {
   require example_count > 0 or size == 0
+  proved require every margin in margins { margin.amounts.size == example_count }
   claim result.size == size and every source in result { source < example_count }
+  claim never panics except [rounding.unusable_weights, too_many_members]
+  claim terminates
 
   if size == 0 { return [] }
   weights = fitting.fit_weights(margins, example_count, size, options.max_rounds)
@@ -145,7 +151,7 @@ pub fn measure<Shared: Owned, Member: Owned>(
   claim are_true_gaps(result, groups, targets)
 
   targets.map(target => {
-    count = groups.sum(group => target.count_in(group))
+    count = as_count(groups.sum(group => i128(target.count_in(group))))
     Gap { name: target.name, total: target.total, count, gap: count - target.total }
   })
 }
