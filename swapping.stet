@@ -68,24 +68,32 @@ pub fn improve(
     entering = trial.best_addition(rows, example => F64(copies[example]) - weights[example])
     trial.add(rows[entering])
     if trial.is_better_than(fit) {
-      spec before = copies
-      copies[leaving] -= 1
-      spec between = copies
-      prove copies[entering] <= copies.sum()
-      copies[entering] += 1
-      prove every margin in margins {
-        count_for(copies, margin)
-          == count_for(before, margin) - margin.amounts[leaving] + margin.amounts[entering]
-      } by {
-        one_more_copy(between, before, margin, leaving)
-        one_more_copy(between, copies, margin, entering)
-      }
-
+      move_copy(edit copies, leaving, entering)
       fit = trial
       swaps_left -= 1
       turns_since_swap = 0
     }
   }
+}
+
+fn move_copy(edit copies: [Size], leaving: Size, entering: Size) {
+  proved require leaving < copies.size and entering < copies.size
+  proved require copies[leaving] > 0 and copies.sum() <= 1 << 56
+  claim copies.sum() == (old copies).sum()
+  claim every margin: Margin {
+    if margin.amounts.size == copies.size {
+      count_for(copies, margin)
+        == count_for(old copies, margin) - margin.amounts[leaving] + margin.amounts[entering]
+    }
+  } by {
+    spec between = (old copies).with_item_at(leaving, (old copies)[leaving] - 1)
+    one_more_copy(between, old copies, margin, leaving)
+    one_more_copy(between, copies, margin, entering)
+  }
+
+  copies[leaving] -= 1
+  prove copies[entering] <= copies.sum()
+  copies[entering] += 1
 }
 
 // Leaves out the targets that the example adds nothing to, which are usually most of them.
@@ -213,6 +221,8 @@ pub spec fn count_for(copies: [Size], margin: Margin) -> Int {
 }
 
 pub spec fn part_of(copies: [Size], margin: Margin, example: Int) -> Int {
+  claim result >= 0
+
   (copies.get(example) else 0) * (margin.amounts.get(example) else 0)
 }
 
@@ -234,10 +244,9 @@ proof fn has_each_amount(copies: [Size], margin: Margin, example: Size) {
   require example < copies.size == margin.amounts.size and copies[example] > 0
   claim margin.amounts[example] <= count_for(copies, margin)
 
-  prove every at in 0..copies.size { part_of(copies, margin, at) >= 0 }
-
-  sum_without(range_list(0, copies.size), example, at => part_of(copies, margin, at))
-  prove range_list(0, copies.size).without(example).sum(at => part_of(copies, margin, at)) >= 0
+  prove range_list(0, example).sum(at => part_of(copies, margin, at)) >= 0
+  prove range_list(example + 1, copies.size).sum(at => part_of(copies, margin, at)) >= 0
+  prove margin.amounts[example] <= part_of(copies, margin, example)
 }
 
 proof fn one_more_copy(fewer: [Size], more: [Size], margin: Margin, example: Size) {
