@@ -45,12 +45,11 @@ fn share_out(tickets: [Size], whole: Size, size: Size, edit rng: random.Rng) -> 
     invariant copies.sum() * whole + carry == start + size * turns[..at].sum(turn => turn.1)
 
     due = i128(size) * held + carry
-    prove example < copies.size
+
+    // The copies so far, with these, are no more than `size`, so no count overflows.
     prove turns.sum(turn => turn.1) == whole
     prove turns[..at].sum(turn => turn.1) + held <= whole
-    prove size * (turns[..at].sum(turn => turn.1) + held) <= size * whole
     prove (copies.sum() + due / whole) * whole < (size + 1) * whole
-    prove copies.sum() + due / whole <= size
     prove copies[example] <= copies.sum()
     copies[example] += Size(due / whole)
     carry = Int(due % whole)

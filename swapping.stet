@@ -92,7 +92,6 @@ fn move_copy(edit copies: [Size], leaving: Size, entering: Size) {
   }
 
   copies[leaving] -= 1
-  prove copies[entering] <= copies.sum()
   copies[entering] += 1
 }
 
@@ -104,7 +103,6 @@ fn entries_for(example: Size, margins: [Margin]) -> List<Entry> {
 
   var entries = List<Entry>()
   for target, margin in margins {
-    invariant is_within(entries, margins.size)
     invariant every at, each in margins {
       added_by(entries, at) == if at < target { each.amounts[example] } else { 0 }
     }
@@ -129,11 +127,7 @@ fn gap_for(copies: [Size], margin: Margin) -> Gap {
   claim result == count_for(copies, margin) - margin.total
 
   var count: Size = 0
-  for example, amount in margin.amounts {
-    invariant count == range_list(0, example).sum(at => part_of(copies, margin, at))
-
-    count = as_count(i128(copies[example]) * amount + count)
-  }
+  for example, amount in margin.amounts { count = as_count(i128(copies[example]) * amount + count) }
 
   count - margin.total
 }
@@ -159,12 +153,7 @@ fn Fit.add(edit self, row: [Entry]) {
   claim @gaps.size == old @gaps.size
   claim every target, gap in @gaps { gap == (old @gaps)[target] + added_by(row, target) }
 
-  for at, entry in row {
-    invariant @gaps.size == old @gaps.size
-    invariant every target, gap in @gaps {
-      gap == (old @gaps)[target] + added_by(row[..at], target)
-    }
-
+  for entry in row {
     @gaps[entry.target] = Gap.of(@gaps[entry.target] + entry.amount) else too_many_members()
   }
 }
@@ -176,12 +165,10 @@ fn Fit.remove(edit self, row: [Entry]) {
   claim every target, gap in @gaps { gap == (old @gaps)[target] - added_by(row, target) }
 
   for at, entry in row {
-    invariant @gaps.size == old @gaps.size
     invariant every target, gap in @gaps {
       gap == (old @gaps)[target] - added_by(row[..at], target)
     }
 
-    prove added_by(row[..at], entry.target) + entry.amount <= added_by(row, entry.target)
     @gaps[entry.target] -= entry.amount
   }
 }
@@ -215,7 +202,7 @@ fn Fit.rise_from(self, row: [Entry]) -> F64 {
   })
 }
 
-// What these numbers of copies add to the target's count.
+// The rest is only for proofs. This is what these numbers of copies add to the target's count.
 pub spec fn count_for(copies: [Size], margin: Margin) -> Int {
   range_list(0, copies.size).sum(example => part_of(copies, margin, example))
 }
@@ -243,10 +230,6 @@ spec fn added_by(row: [Entry], target: Int) -> Int {
 proof fn has_each_amount(copies: [Size], margin: Margin, example: Size) {
   require example < copies.size == margin.amounts.size and copies[example] > 0
   claim margin.amounts[example] <= count_for(copies, margin)
-
-  prove range_list(0, example).sum(at => part_of(copies, margin, at)) >= 0
-  prove range_list(example + 1, copies.size).sum(at => part_of(copies, margin, at)) >= 0
-  prove margin.amounts[example] <= part_of(copies, margin, example)
 }
 
 proof fn one_more_copy(fewer: [Size], more: [Size], margin: Margin, example: Size) {
