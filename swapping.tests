@@ -97,3 +97,23 @@ test "any example may be the first to give up a copy" {
   expect Set.of(firsts)
     == Set.of([[0, 1, 1, 1], [1, 0, 1, 1], [1, 1, 0, 1]].map(all => all.map(n => Size(n))))
 }
+
+test "a gain of one part in a billion is still worth a swap" {
+  total = 1_000_000_000
+  margins = [margin(total, [1, 0]), margin(total + 1, [0, 1])]
+  expect improved([total + 1, total + 1], margins) == [total, total + 2]
+}
+
+test "a rounding error doesn't pass for a gain, which could send swaps round in a circle" {
+  // 3² + 4² = 5², so the two fits are equal, though their floats may not add up alike.
+  for total in 5..100 {
+    margins = [
+      margin(total, [total + 3, total]),
+      margin(total, [total + 4, total]),
+      margin(total, [total, total + 5]),
+    ]
+    first = Fit([1, 0], margins)
+    second = Fit([0, 1], margins)
+    expect not first.is_better_than(second) and not second.is_better_than(first)
+  }
+}
