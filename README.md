@@ -51,8 +51,9 @@ demo/main.stet is a longer one. Build it with `stet build demo/main.stet -o tmp/
 | `sources` | For each group, the index of the example that it's a copy of |
 | `gaps` | For each target, its `name`, its `total`, the `count` that was reached, and `gap`, which is `count - total` |
 
-It fails with `:unmatched(targets)` if any positive target matches no example, and lists them all by
-index and name. Otherwise it fails only with `:no_examples`, if you ask for groups and give it none.
+It fails with `:unmatched(targets)` if any positive target matches no example, and lists them all in
+order, by index and name. Otherwise it fails only with `:no_examples`, if you ask for groups and give
+it none.
 
 A target counts the `:groups` or the `:members` that pass a test. The test is a named function, with
 `_` for the thing that's tested if it has other arguments. A group's test can look at its members.
@@ -85,17 +86,38 @@ bench/main.stet times a made-up town with 35 targets. On one core:
 These hold for every call that ends without a panic:
 - The population has exactly the requested number of groups.
 - Each group is identical to the example that `sources` names.
-- The call fails exactly in the two cases above, and before any fitting. The list of unmatched targets
-  has all of them, and no others.
+- The call fails exactly in the two cases above. It then does no fitting, and uses none of your
+  random numbers.
+- The list of unmatched targets has all of them and no others, each once and in the targets' order.
 - Every reported count and gap equals a recount of the returned groups. The same goes for `measure`.
 
-The code is generic. The proofs are checked for groups of Ints with any tests that don't panic, and
-for the demo's and the benchmark's types.
+And these hold for every call:
+- The package's own code can only panic in the two ways that the next section lists. No index is
+  out of range, and no other sum overflows.
+- It comes to an end, if your tests do. That doesn't say how soon.
+- It reads no clock, file or other source of chance, so its answer depends only on its arguments.
+
+**Where the proofs stop.** They say nothing about how good the fit is: swaps that did nothing would
+satisfy them, which is why `stet prove -v` calls the claims of `improve` weak. The swaps' running gaps
+are proved to match the table of amounts that they're given, but filling in that table is only tested.
+
+The code is generic, and the prover checks it for one type at a time. Here those are Ints, the demo's
+and the benchmark's types, and those in proved.stet, which has tests that could overflow. The fitting
+works on plain numbers, so its proofs hold for any type. To have a rule proved for your own types,
+claim it on your function that calls the package.
+
+## What's checked at run time
+A call panics if one of these fails:
+- The rescaled weights are usable numbers. They come from `exp` and `ln`, which the prover can't
+  follow. No input is known to break this, and the tests try the ends of every range.
+- No count is over 2^56, which is far more members than fit in memory.
+
+It also panics if one of your own tests does, or if the population doesn't fit in memory.
 
 ## What's only tested
 - How close the fit is: on small cases with known answers, and on the town of 10,000.
-- That rounding is fair, and moves each weight by less than one copy.
-- That swaps never make the fit worse, and go on until no single swap would better it.
-- That the same input and random numbers give the same population.
-- That it doesn't panic. Some indexes and sums are checked at run time, and so is that the weights
-  are usable numbers. The population has to fit in memory.
+- That rounding is fair and moves each weight by less than one copy, that an example which is listed
+  twice starts with twice the weight, and that the groups come in a random order.
+- That swaps never make the fit worse, and by default go on until no single swap would better it by
+  more than a float's rounding error. Also how ties between swaps are settled.
+- That `max_rounds` and `max_swaps` limit the work.

@@ -83,7 +83,9 @@ pub fn synthesize<Shared: Owned + Copy, Member: Owned + Copy>(
     succeeds
   }
 
-  // A refusal comes before any fitting, and uses none of the random numbers.
+  // A refusal comes before any fitting, and uses none of the random numbers. This counts the draws,
+  // since a function that did nothing would satisfy `draw never called`, and the prover would then
+  // mark all of these claims as weak.
   claim draw.calls.size == if fails { 0 } else { 1 }
   claim never uses fitting.fit_weights except [draw]
   claim if fails { identical(rng, old rng) }

@@ -349,3 +349,13 @@ test "any example is as likely to come first in the population, or last" {
   // The standard error is 27.
   expect firsts.all(count => 900 < count < 1_100) and lasts.all(count => 900 < count < 1_100)
 }
+
+test "max_rounds limits the rescaling" {
+  // The first round takes the renters from 500 to 900, and then scales all 1,400 down to 1,000.
+  examples = [household(:owned, [70]), household(:rented, [24])]
+  renters_after = [0, 1, 100].map(max_rounds => {
+    copies_made(examples, [renters(900)], 1_000, 1, Options { max_rounds, max_swaps: 0 })[1]
+  })
+
+  expect renters_after[0] == 500 and 642 <= renters_after[1] <= 643 and renters_after[2] == 900
+}
