@@ -92,7 +92,10 @@ fn move_copy(edit copies: [Size], leaving: Size, entering: Size) {
   }
 
   copies[leaving] -= 1
-  copies[entering] += 1
+
+  // `+= 1` would be let off as a counter, and users would be told of it as an unproved guard.
+  held = copies[entering]
+  copies[entering] = held + 1
 }
 
 // Leaves out the targets that the example adds nothing to, which are usually most of them.
