@@ -359,3 +359,18 @@ test "max_rounds limits the rescaling" {
 
   expect renters_after[0] == 500 and 642 <= renters_after[1] <= 643 and renters_after[2] == 900
 }
+
+test "the first homes of a survey aren't copied more than the last" {
+  // The targets can't tell the renters apart. Their totals conflict, so swaps add some renters.
+  examples = List.filled_by(60, at => household(if at < 30 { :rented } else { :owned }, [u8(at)]))
+  targets = [renters(5), aged(30, 59, 5)]
+  var firsts = 0, lasts = 0
+  for seed in 0..300 {
+    copies = copies_made(examples, targets, 20, seed, Options { max_rounds: 20 })
+    firsts += copies[..3].sum()
+    lasts += copies[27..30].sum()
+  }
+
+  // There are ten renters in each population, so any three examples should have about 300 copies.
+  expect 240 < firsts < 360 and 240 < lasts < 360
+}
