@@ -374,3 +374,28 @@ test "the first homes of a survey aren't copied more than the last" {
   // There are ten renters in each population, so any three examples should have about 300 copies.
   expect 240 < firsts < 360 and 240 < lasts < 360
 }
+
+// The list reads the same from either end, so each example has a twin that only differs by its
+// place.
+test "an example's place in the list makes no difference to its chances" (
+  homes: [(Tenure, Decades); 3],
+  totals: [Few; 3],
+  size: Few,
+  max_rounds: Few,
+) {
+  half = homes.map(((tenure, decades)) => household(tenure, decades.map(each => u8(each * 10))))
+  examples = half + half.reversed()
+  targets = [Ask.renters(totals[0]), :aged(0, 10, totals[1]), :aged(10, 30, totals[2])]
+    .filter(ask => count_by_hand(examples, ask) > 0)
+    .map(ask => ask.target())
+
+  runs = List.filled_by(200, seed => {
+    copies_made(examples, targets, size, seed, Options { max_rounds })
+  })
+
+  for at in 0..3 {
+    // If either twin is as likely to lead, this fails less than once in 30 million (by Hoeffding).
+    leads = runs.map(copies => copies[at] - copies[5 - at])
+    expect leads.sum().pow(2) <= 36 * leads.sum(lead => lead * lead)
+  }
+}
