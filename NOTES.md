@@ -19,7 +19,7 @@
 ## Other rules
 - All examples start with the same weight. One that's listed twice starts with twice as much.
 - Of swaps that fit equally well, the one that's made adds the example that's furthest below its
-  rescaled weight, and of those the first in the list. So rounding is fair, but swaps aren't quite.
+  rescaled weight, and of those a random one. An example's place in the list gives it no advantage.
 - A group may have no members, a size may be 0, and targets may share a name.
 - A refused call uses none of the random numbers.
 - With no examples and a positive target, the refusal is `:unmatched`, even if the size is 0.

@@ -120,4 +120,5 @@ It also panics if one of your own tests does, or if the population doesn't fit i
   twice starts with twice the weight, and that the groups come in a random order.
 - That swaps never make the fit worse, and by default go on until no single swap would better it by
   more than a float's rounding error. Also how ties between swaps are settled.
+- That an example's place in the list makes no difference to its chances.
 - That `max_rounds` and `max_swaps` limit the work.

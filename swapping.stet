@@ -42,7 +42,8 @@ pub fn improve(
   rows = List.filled_by(copies.size, example => entries_for(example, margins))
   var fit = Fit(copies, margins)
 
-  // The examples take turns to give up one copy, so that none is drained ahead of the others.
+  // The examples take turns to give up one copy, so that none is drained ahead of the others. Their
+  // order also settles exact ties, so it's random: the caller's list may well be sorted.
   var turns = List.filled_by(copies.size, example => Size(example))
   rng.shuffle(edit turns)
 
@@ -65,7 +66,7 @@ pub fn improve(
 
     var trial = copy fit
     trial.remove(rows[leaving])
-    entering = trial.best_addition(rows, example => F64(copies[example]) - weights[example])
+    entering = trial.best_addition(rows, turns, example => F64(copies[example]) - weights[example])
     trial.add(rows[entering])
     if trial.is_better_than(fit) {
       move_copy(edit copies, leaving, entering)
@@ -177,15 +178,22 @@ fn Fit.remove(edit self, row: [Entry]) {
 }
 
 // Returns the example whose copy would leave the least misfit. Of those that tie, as examples that
-// the targets can't tell apart do, it's the one with the least surplus.
-inline fn Fit.best_addition(self, rows: [List<Entry>], surplus: fn(Size) -> F64) -> Size {
-  require rows.size > 0
+// the targets can't tell apart do, it's the one with the least surplus, and then the first in
+// `order`.
+inline fn Fit.best_addition(
+  self,
+  rows: [List<Entry>],
+  order: [Size],
+  surplus: fn(Size) -> F64,
+) -> Size {
+  require order.size > 0
+  proved require every example in order { example < rows.size }
   proved require @scales.size == @gaps.size and every row in rows { is_within(row, @gaps.size) }
   claim result < rows.size
 
-  var best: Size = 0, least = F64.infinity()
-  for example, row in rows {
-    rise = @rise_from(row)
+  var best = order[0], least = F64.infinity()
+  for example in order {
+    rise = @rise_from(rows[example])
     if rise < least or (rise == least and surplus(example) < surplus(best)) {
       best = example
       least = rise

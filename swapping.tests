@@ -82,8 +82,12 @@ test "of swaps that fit equally well, it makes the one that the fitted weights a
   }
 }
 
-test "a tie that the weights don't settle goes to the example that's listed first" {
-  expect improved([1, 0, 0], [margin(1, [0, 1, 1])], seed: each(1..=3)) == [0, 1, 0]
+test "a tie that the weights don't settle is as likely to go either way" {
+  outcomes = List.filled_by(1_000, seed => improved([1, 0, 0], [margin(1, [0, 1, 1])], seed: seed))
+  expect outcomes.all(copies => copies[0] == 0)
+
+  // The standard error is 16.
+  expect 440 < outcomes.sum(copies => copies[1]) < 560
 }
 
 test "the fitted weights only settle ties, and never outweigh a better fit" {
