@@ -399,3 +399,14 @@ test "an example's place in the list makes no difference to its chances" (
     expect leads.sum().pow(2) <= 36 * leads.sum(lead => lead * lead)
   }
 }
+
+// This takes a moment if the one renter can give up copy after copy. If every other example has a
+// turn in between, it runs into the limit on a test's work.
+test "two totals that disagree about a rare kind of home are settled quickly" {
+  examples = List.filled_by(1_000, at => household(if at == 0 { :rented } else { :owned }, [40]))
+  targets = [renters(5_000), renters(20_000)]
+  copies = copies_made(examples, targets, 100_000, 1, Options { max_rounds: 20 })
+
+  // Each total gives way by 60%.
+  expect copies[0] == 8_000
+}
