@@ -410,3 +410,36 @@ test "two totals that disagree about a rare kind of home are settled quickly" {
   // Each total gives way by 60%.
   expect copies[0] == 8_000
 }
+
+// The totals are drawn at random, so they conflict, and only the first four examples can settle
+// that. Work that grows with the swaps times the square of the examples runs into the same limit.
+test "swaps that only a few examples can make are made quickly, and to the end" {
+  var rng = random.new(each(0..6))
+  examples = List.filled_by(1_500, at => {
+    if at >= 4 { return household(:owned, List.filled(1 + at % 3, 40)) }
+    household(:rented, [5, 70] + List.filled_by(rng.below(4), _ => u8(rng.below(90))))
+  })
+
+  var asks = [
+    Ask.renters(rng.below(5_000)),
+    :aged(0, 17, rng.below(5_000)),
+    :aged(65, 90, rng.below(5_000)),
+    :aged(18, 64, 100_000),
+  ]
+
+  rng.shuffle(edit asks)
+  targets = asks.map(ask => ask.target())
+  copies = copies_made(examples, targets, 50_000, 1, Options { max_rounds: 20 })
+
+  // Every example is the same as one of the first seven.
+  least = misfit(copies, examples, asks)
+  for leaving in 0..7 {
+    if copies[leaving] == 0 { continue }
+    for entering in 0..7 {
+      var other = copy copies
+      other[leaving] -= 1
+      other[entering] += 1
+      expect least <= misfit(other, examples, asks) + 1e-9
+    }
+  }
+}
