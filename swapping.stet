@@ -47,17 +47,24 @@ pub fn improve(
   var turns = List.filled_by(copies.size, example => Size(example))
   rng.shuffle(edit turns)
 
-  var turn = 0, swaps_left = max_swaps, turns_since_swap = 0
-  while swaps_left > 0 and turns_since_swap < turns.size and fit.gaps.any(gap => gap != 0) {
-    decreases (swaps_left, turns.size - turns_since_swap)
+  // A turn searches all of the examples, so one whose turn doesn't help sits out the rest of the
+  // pass. Otherwise a rare example with many copies to give up would wait on the others each time.
+  var waiting = Deque<Size>(), swaps_left = max_swaps, needs_pass = true
+  while swaps_left > 0 and fit.gaps.any(gap => gap != 0) {
+    decreases (swaps_left, Int(needs_pass), waiting.size)
     invariant copies.size == rows.size and copies.sum() == (old copies).sum()
+    invariant every example in waiting { example < copies.size }
 
     // The gaps are kept up to date swap by swap, and never drift from a recount.
     invariant fit.is_true_of(copies, margins)
 
-    leaving = turns[turn]
-    turn = (turn + 1) % turns.size
-    turns_since_swap += 1
+    // One swap can make another worthwhile, so only a pass that makes none is the last.
+    if waiting.is_empty() and needs_pass {
+      waiting = Deque.of(turns)
+      needs_pass = false
+    }
+
+    leaving = waiting.pop_front() else break
     if copies[leaving] == 0 { continue }
 
     prove every margin in margins { margin.amounts[leaving] <= count_for(copies, margin) } by {
@@ -72,7 +79,8 @@ pub fn improve(
       move_copy(edit copies, leaving, entering)
       fit = trial
       swaps_left -= 1
-      turns_since_swap = 0
+      waiting.push_back(leaving)
+      needs_pass = true
     }
   }
 }
