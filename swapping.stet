@@ -46,6 +46,8 @@ pub fn improve(
   // order also settles exact ties, so it's random: the caller's list may well be sorted.
   var turns = List.filled_by(copies.size, example => Size(example))
   rng.shuffle(edit turns)
+  var places = List.filled(turns.size, 0)
+  for place, example in turns { places[example] = place }
 
   // A turn searches all of the examples, so one whose turn doesn't help sits out the rest of the
   // pass. Otherwise a rare example with many copies to give up would wait on the others each time.
@@ -73,7 +75,10 @@ pub fn improve(
 
     var trial = copy fit
     trial.remove(rows[leaving])
-    entering = trial.best_addition(rows, turns, example => F64(copies[example]) - weights[example])
+    entering = trial.best_addition(rows, example => {
+      (F64(copies[example]) - weights[example], places[example])
+    })
+
     trial.add(rows[entering])
     if trial.is_better_than(fit) {
       move_copy(edit copies, leaving, entering)
@@ -186,23 +191,16 @@ fn Fit.remove(edit self, row: [Entry]) {
 }
 
 // Returns the example whose copy would leave the least misfit. Of those that tie, as examples that
-// the targets can't tell apart do, it's the one with the least surplus, and then the first in
-// `order`.
-inline fn Fit.best_addition(
-  self,
-  rows: [List<Entry>],
-  order: [Size],
-  surplus: fn(Size) -> F64,
-) -> Size {
-  require order.size > 0
-  proved require every example in order { example < rows.size }
+// the targets can't tell apart do, it's the one with the lowest rank.
+inline fn Fit.best_addition(self, rows: [List<Entry>], rank: fn(Size) -> (F64, Int)) -> Size {
+  require rows.size > 0
   proved require @scales.size == @gaps.size and every row in rows { is_within(row, @gaps.size) }
   claim result < rows.size
 
-  var best = order[0], least = F64.infinity()
-  for example in order {
-    rise = @rise_from(rows[example])
-    if rise < least or (rise == least and surplus(example) < surplus(best)) {
+  var best: Size = 0, least = F64.infinity()
+  for example, row in rows {
+    rise = @rise_from(row)
+    if rise < least or (rise == least and rank(example) < rank(best)) {
       best = example
       least = rise
     }
