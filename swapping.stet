@@ -52,6 +52,7 @@ pub fn improve(
   // A turn searches all of the examples, so one whose turn doesn't help sits out the rest of the
   // pass. Otherwise a rare example with many copies to give up would wait on the others each time.
   var waiting = Deque<Size>(), swaps_left = max_swaps, needs_pass = true
+  var swaps_left_at_turn = List.filled(turns.size, 0)
   while swaps_left > 0 and fit.gaps.any(gap => gap != 0) {
     decreases (swaps_left, Int(needs_pass), waiting.size)
     invariant copies.size == rows.size and copies.sum() == (old copies).sum()
@@ -68,6 +69,10 @@ pub fn improve(
 
     leaving = waiting.pop_front() else break
     if copies[leaving] == 0 { continue }
+
+    // With no swap since its last turn, the search would only find the same again.
+    if swaps_left_at_turn[leaving] == swaps_left { continue }
+    swaps_left_at_turn[leaving] = swaps_left
 
     prove every margin in margins { margin.amounts[leaving] <= count_for(copies, margin) } by {
       has_each_amount(copies, margin, leaving)
