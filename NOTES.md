@@ -7,6 +7,14 @@
 - **Which fit is best when the totals can't all be met?** SPEC.md doesn't say. Here the swaps lower
   chi-square, the sum of gap² / total, so a gap of 10 matters more in a total of 50 than in one of
   5,000. A total of 0 is weighed like a total of 1, and isn't a ban.
+- **Should a compromise keep the survey's variety?** SPEC.md doesn't say. Here swaps look only at the
+  totals. On the benchmark's town, asking for 10% more households than the totals imply leaves out 75
+  of the 300 examples, or 8 with the targets in reverse order, for the same fit. The alternative is
+  to have the rescaling find the compromise, so that few swaps are needed.
+- **Must it cope with tens of thousands of examples, or with groups of very different sizes?** SPEC.md
+  speaks of a few hundred households, and those are quick and fit well. But 40,000 examples take 50 s.
+  And 20 examples of 1 to 7,000 members missed a reachable total by 12%, which a million rounds met
+  exactly. The alternatives are to stop swapping sooner, and to rescale for all totals at once.
 
 ## Rules that must always hold
 1. I get exactly as many groups as I asked for.

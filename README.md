@@ -69,18 +69,22 @@ rounds of rescaling and as many swaps as help.
    round. If the totals can be met, this approaches the most even weights that meet them.
 2. **Round.** Each weight is rounded up or down at random, fairly, so that the copies add up to `size`.
 3. **Swap.** A copy of one example is replaced by a copy of another for as long as that lowers the
-   sum of gap² / total. It stops where no single swap helps, which may be just short of a perfect fit.
+   sum of gap² / total. It stops where no single swap helps, which may be short of a perfect fit.
 
 **Read the gaps.** Totals that conflict, or that the examples can't reach, aren't refused: you get a
-compromise. It may lean on a few extreme examples, and `sources` shows if it does.
+compromise. It may lean on a few extreme examples and leave others out, and `sources` shows if it does.
+The order of the targets affects which. Totals that can be met may still be missed if a few examples
+range from one member to thousands, since rescaling is then slow. Raise `max_rounds` for those.
 
 bench/main.stet times a made-up town with 35 targets. On one core:
 
 | Examples | Households | Totals that agree | Totals each off by up to 5% |
 |-:|-:|-:|-:|
 | 300 | 10,000 | 0.03 s, no gap over 1 | 0.1 s |
-| 300 | 1,000,000 | 0.7 s, no gap over 1 | 10 s |
-| 5,000 | 100,000 | 0.7 s, no gap over 1 | 8 s |
+| 300 | 1,000,000 | 0.7 s, no gap over 1 | 1.2 s |
+| 5,000 | 100,000 | 0.7 s, no gap over 1 | 3.5 s |
+
+The time for swaps grows with the square of the number of examples: 40,000 take about 50 s.
 
 ## What's proved
 These hold for every call that ends without a panic:
@@ -121,4 +125,5 @@ It also panics if one of your own tests does, or if the population doesn't fit i
 - That swaps never make the fit worse, and by default go on until no single swap would better it by
   more than a float's rounding error. Also how ties between swaps are settled.
 - That an example's place in the list makes no difference to its chances.
-- That `max_rounds` and `max_swaps` limit the work.
+- That `max_rounds` and `max_swaps` limit the work, and that swaps stay quick when only a few
+  examples can make them.
