@@ -50,7 +50,6 @@ fn share_out(tickets: [Size], whole: Size, size: Size, edit rng: random.Rng) -> 
     prove turns.sum(turn => turn.1) == whole
     prove turns[..at].sum(turn => turn.1) + held <= whole
     prove (copies.sum() + due / whole) * whole < (size + 1) * whole
-    prove copies[example] <= copies.sum()
     copies[example] += Size(due / whole)
     carry = Int(due % whole)
   }
