@@ -61,3 +61,24 @@ test "when the totals conflict, no single swap would better the town's fit" {
 
   expect town.gaps.any(each => each.gap != 0) and best_gain < 1e-12
 }
+
+// Users rely on a seed to give them the same town again, so these were recorded before there were
+// zones. Every stage has a part in them, and with conflicting totals, so do thousands of swaps.
+test "a seed gives the population that it always has" {
+  var rng = random.new(1)
+  examples = survey(300, edit rng)
+  var targets = census(10_000, edit rng)
+  agreed = synthpop.synthesize(examples, targets, 10_000, edit rng)
+  blur(edit targets, edit rng)
+  blurred = synthpop.synthesize(examples, targets, 10_000, edit rng)
+
+  expect checksum(agreed.sources) == 594_364_736
+  expect checksum(blurred.sources) == 890_786_118
+  expect rng.below(1_000_000) == 359_075
+}
+
+fn checksum(sources: [Size]) -> Int {
+  var sum = 0
+  for source in sources { sum = (sum * 1_009 + source) % 1_000_000_007 }
+  sum
+}
