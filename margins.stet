@@ -1,7 +1,20 @@
 // The problem as plain numbers, which is all that fitting and swapping need.
 
-// One target: its total, and how much a copy of each example adds to its count.
-pub data Margin { total: Size, amounts: List<Size> }
+// One target: its total, how much a copy of each example adds to its count, and the zones whose
+// copies it counts. A place that's fitted by itself is zone 0.
+pub data Margin { total: Size, amounts: List<Size>, zones: List<Size> = [0] }
+
+// The margin has an amount for each example, and lists zones that exist, each once and in order.
+pub spec fn Margin.is_for(self, zone_count: Int, example_count: Int) -> Bool {
+  @amounts.size == example_count and are_places(@zones, zone_count)
+}
+
+// These are places in a list of this size, each once and in order.
+pub spec fn are_places(places: [Size], size: Int) -> Bool {
+  (every place in places { place < size }) and every later in 0..places.size {
+    every earlier in 0..later { places[earlier] < places[later] }
+  }
+}
 
 // Returns the number as a Size. A count that's too large for one would take a population of more
 // than 2^56 members.

@@ -1,4 +1,5 @@
-// Improves a population's fit, by replacing a copy of one example with a copy of another.
+// Improves a population's fit, by replacing a copy of one example with a copy of another in the
+// same zone.
 //
 // The misfit is chi-square, the sum of gap² / total. So when totals conflict, each gives way in
 // proportion to its size, and a small category isn't wiped out to please a large one.
@@ -12,87 +13,130 @@ type Entry { target: Size, amount: Size }
 // A count less its total.
 type Gap = Int where -(1 << 56) <= it <= 1 << 56
 
-// How far the population is from each target.
+// How far the population is from each of a zone's targets.
 type Fit {
   gaps: List<Gap>,
-  scales: List<F64>,  // A squared gap is multiplied by its target's scale.
+  scales: [F64],  // A squared gap is multiplied by its target's scale.
 }
 
-// Swaps until no single swap would lower the misfit, or until it has made `max_swaps` of them.
-// `weights` says how many copies of each example the fitting wanted, which settles ties.
+// The targets that count one zone's groups, which are all that a swap there can change. A large
+// town has far more, so a swap only works on these. Its entries and its Fit number them from 0.
+type View {
+  targets: List<Size>,      // These are their indexes among all of the margins.
+  rows: List<List<Entry>>,  // There's a row for each example.
+  scales: List<F64>,
+}
+
+// Swaps until no single swap in any zone would lower the misfit, or until it has made `max_swaps`
+// of them. `copies[zone][example]` is how many copies a zone has of an example, and `weights` says
+// how many the fitting wanted, which settles ties.
 pub fn improve(
-  edit copies: List<Size>,
+  edit copies: List<List<Size>>,
   margins: [Margin],
-  weights: [F64],
+  weights: [List<F64>],
+  example_count: Size,
   max_swaps: Size,
   edit rng: random.Rng,
 ) {
-  require weights.size == copies.size
-  proved require every margin in margins { margin.amounts.size == copies.size }
-  proved require copies.sum() <= 1 << 56
-  claim copies.size == old copies.size and copies.sum() == (old copies).sum()
+  proved require weights.size == copies.size and every row in weights { row.size == example_count }
+  proved require every row in copies { row.size == example_count and row.sum() <= 1 << 56 }
+  proved require every margin in margins { margin.is_for(copies.size, example_count) }
+  claim has_same_sizes(copies, old copies)
   claim never panics except [too_many_members]
   claim terminates
 
   // A perfect fit is left alone.
-  claim if every margin in margins { count_for(old copies, margin) == margin.total } {
+  claim if every margin in margins { count_across(old copies, margin) == margin.total } {
     copies == old copies
   }
 
-  rows = List.filled_by(copies.size, example => entries_for(example, margins))
-  var fit = Fit(copies, margins)
+  views = views_for(margins, copies.size, example_count)
+  var gaps = margins.map(margin => gap_for(copies, margin))
 
-  // The examples take turns to give up one copy, so that none is drained ahead of the others. Their
-  // order also settles exact ties, so it's random: the caller's list may well be sorted.
-  var turns = List.filled_by(copies.size, example => Size(example))
-  rng.shuffle(edit turns)
-  var places = List.filled(turns.size, 0)
-  for place, example in turns { places[example] = place }
+  // Each zone's examples take turns to give up one copy, so that none is drained ahead of the
+  // others. Their order also settles exact ties, so it's random: the caller's lists may be sorted.
+  turns = shuffled_turns(copies.size, example_count, edit rng)
+  var places = List.filled(copies.size, List.filled(example_count, 0))
+  for place, (zone, example) in turns { places[zone][example] = place }
 
   // A turn searches all of the examples, so one whose turn doesn't help sits out the rest of the
   // pass. Otherwise a rare example with many copies to give up would wait on the others each time.
   var waiting = Deque<Size>(), swaps_left = max_swaps, needs_pass = true
   var swaps_left_at_turn = List.filled(turns.size, 0)
-  while swaps_left > 0 and fit.gaps.any(gap => gap != 0) {
+  while swaps_left > 0 {
     decreases (swaps_left, Int(needs_pass), waiting.size)
-    invariant copies.size == rows.size and copies.sum() == (old copies).sum()
-    invariant every example in waiting { example < copies.size }
+    invariant has_same_sizes(copies, old copies)
+    invariant every turn in waiting { turn < turns.size }
 
     // The gaps are kept up to date swap by swap, and never drift from a recount.
-    invariant fit.is_true_of(copies, margins)
+    invariant are_gaps_of(gaps, copies, margins)
 
     // One swap can make another worthwhile, so only a pass that makes none is the last.
     if waiting.is_empty() and needs_pass {
-      waiting = Deque.of(turns)
+      for turn in 0..turns.size { waiting.push_back(turn) }
       needs_pass = false
     }
 
-    leaving = waiting.pop_front() else break
-    if copies[leaving] == 0 { continue }
+    turn = waiting.pop_front() else break
+    (zone, leaving) = turns[turn]
+    if copies[zone][leaving] == 0 { continue }
 
     // With no swap since its last turn, the search would only find the same again.
-    if swaps_left_at_turn[leaving] == swaps_left { continue }
-    swaps_left_at_turn[leaving] = swaps_left
+    if swaps_left_at_turn[turn] == swaps_left { continue }
+    swaps_left_at_turn[turn] = swaps_left
 
-    prove every margin in margins { margin.amounts[leaving] <= count_for(copies, margin) } by {
-      has_each_amount(copies, margin, leaving)
-    }
-
-    var trial = copy fit
-    trial.remove(rows[leaving])
-    entering = trial.best_addition(rows, example => {
-      (F64(copies[example]) - weights[example], places[example])
-    })
-
-    trial.add(rows[entering])
-    if trial.is_better_than(fit) {
-      move_copy(edit copies, leaving, entering)
-      fit = trial
+    if views[zone].swap_out(edit copies, edit gaps, zone, leaving, weights[zone], places[zone]) {
       swaps_left -= 1
-      waiting.push_back(leaving)
+      waiting.push_back(turn)
       needs_pass = true
     }
   }
+}
+
+// Returns every pair of a zone and an example, in a random order.
+fn shuffled_turns(
+  zone_count: Size,
+  example_count: Size,
+  edit rng: random.Rng,
+) -> List<(Size, Size)> {
+  claim every turn in result { turn.0 < zone_count and turn.1 < example_count }
+
+  var turns = List<(Size, Size)>()
+  for zone in 0..zone_count {
+    for example in 0..example_count { turns.push((zone, example)) }
+  }
+
+  rng.shuffle(edit turns)
+  turns
+}
+
+// Replaces a copy of `leaving` in this view's zone with the best example, if that lowers the
+// misfit. Returns whether it did.
+fn View.swap_out(
+  self,
+  edit copies: List<List<Size>>,
+  edit gaps: List<Gap>,
+  zone: Size,
+  leaving: Size,
+  weights: [F64],
+  places: [Int],
+) -> Bool {
+  if @targets.all(target => gaps[target] == 0) { return false }
+
+  fit = Fit { gaps: @targets.map(target => gaps[target]), scales: @scales }
+  var trial = copy fit
+  trial.remove(@rows[leaving])
+  held = copies[zone]
+  entering = trial.best_addition(@rows, example => {
+    (F64(held[example]) - weights[example], places[example])
+  })
+
+  trial.add(@rows[entering])
+  if not trial.is_better_than(fit) { return false }
+
+  move_copy(edit copies[zone], leaving, entering)
+  for at, target in @targets { gaps[target] = trial.gaps[at] }
+  true
 }
 
 fn move_copy(edit copies: [Size], leaving: Size, entering: Size) {
@@ -118,40 +162,64 @@ fn move_copy(edit copies: [Size], leaving: Size, entering: Size) {
 }
 
 // Leaves out the targets that the example adds nothing to, which are usually most of them.
-fn entries_for(example: Size, margins: [Margin]) -> List<Entry> {
-  proved require every margin in margins { example < margin.amounts.size }
-  claim is_within(result, margins.size)
-  claim every target, margin in margins { added_by(result, target) == margin.amounts[example] }
+fn entries_for(amounts: [Size]) -> List<Entry> {
+  claim is_within(result, amounts.size)
+  claim every target, amount in amounts { added_by(result, target) == amount }
 
   var entries = List<Entry>()
-  for target, margin in margins {
-    invariant every at, each in margins {
-      added_by(entries, at) == if at < target { each.amounts[example] } else { 0 }
+  for target, amount in amounts {
+    invariant every at, each in amounts {
+      added_by(entries, at) == if at < target { each } else { 0 }
     }
 
-    amount = margin.amounts[example]
     if amount > 0 { entries.push(Entry { target, amount }) }
   }
 
   entries
 }
 
-fn Fit.new(copies: [Size], margins: [Margin]) -> Fit {
-  proved require every margin in margins { margin.amounts.size == copies.size }
-  claim result.is_true_of(copies, margins)
+fn views_for(margins: [Margin], zone_count: Size, example_count: Size) -> List<View> {
+  proved require every margin in margins { margin.is_for(zone_count, example_count) }
 
-  gaps = margins.map(margin => gap_for(copies, margin))
-  Fit { gaps, scales: margins.map(margin => 1.0 / F64(max(margin.total, 1))) }
+  var by_zone = List.filled(zone_count, List<Size>())
+  for target, margin in margins {
+    for zone in margin.zones { by_zone[zone].push(target) }
+  }
+
+  by_zone.map(targets => View(targets, margins, example_count))
 }
 
-fn gap_for(copies: [Size], margin: Margin) -> Gap {
+fn View.new(targets: [Size], margins: [Margin], example_count: Size) -> View {
+  rows = List.filled_by(example_count, example => {
+    entries_for(targets.map(target => margins[target].amounts[example]))
+  })
+
+  View { targets, rows, scales: targets.map(target => 1.0 / F64(max(margins[target].total, 1))) }
+}
+
+fn gap_for(copies: [List<Size>], margin: Margin) -> Gap {
+  proved require every zone in margin.zones {
+    zone < copies.size and copies[zone].size == margin.amounts.size
+  }
+
+  claim result == count_across(copies, margin) - margin.total
+
+  var count: Size = 0
+  for zone in margin.zones {
+    count = as_count(i128(count_in(copies[zone], margin)) + count)
+  }
+
+  count - margin.total
+}
+
+fn count_in(copies: [Size], margin: Margin) -> Size {
   require margin.amounts.size == copies.size
-  claim result == count_for(copies, margin) - margin.total
+  claim result == count_for(copies, margin)
 
   var count: Size = 0
   for example, amount in margin.amounts { count = as_count(i128(copies[example]) * amount + count) }
 
-  count - margin.total
+  count
 }
 
 // This adds up the changes in the misfit, since a small one could be lost in the whole. The gain
@@ -202,12 +270,13 @@ inline fn Fit.best_addition(self, rows: [List<Entry>], rank: fn(Size) -> (F64, I
   proved require @scales.size == @gaps.size and every row in rows { is_within(row, @gaps.size) }
   claim result < rows.size
 
-  var best: Size = 0, least = F64.infinity()
+  var best: Size = 0, least = F64.infinity(), best_rank = rank(0)
   for example, row in rows {
     rise = @rise_from(row)
-    if rise < least or (rise == least and rank(example) < rank(best)) {
+    if rise < least or (rise == least and rank(example) < best_rank) {
       best = example
       least = rise
+      best_rank = rank(example)
     }
   }
 
@@ -235,9 +304,20 @@ pub spec fn part_of(copies: [Size], margin: Margin, example: Int) -> Int {
   (copies.get(example) else 0) * (margin.amounts.get(example) else 0)
 }
 
-spec fn Fit.is_true_of(self, copies: [Size], margins: [Margin]) -> Bool {
-  @gaps.size == margins.size and @scales.size == margins.size and every target, margin in margins {
-    @gaps[target] == count_for(copies, margin) - margin.total
+// This is the target's whole count, over all of its zones.
+pub spec fn count_across(copies: [List<Size>], margin: Margin) -> Int {
+  margin.zones.sum(zone => count_for(copies.get(zone) else [], margin))
+}
+
+pub spec fn has_same_sizes(copies: [List<Size>], before: [List<Size>]) -> Bool {
+  copies.size == before.size and every zone, row in copies {
+    row.size == before[zone].size and row.sum() == before[zone].sum()
+  }
+}
+
+spec fn are_gaps_of(gaps: [Gap], copies: [List<Size>], margins: [Margin]) -> Bool {
+  gaps.size == margins.size and every target, margin in margins {
+    gaps[target] == count_across(copies, margin) - margin.total
   }
 }
 

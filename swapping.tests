@@ -8,8 +8,18 @@ fn improved(
   max_swaps: Size = no_limit,
   seed: Int = 1,
 ) -> List<Size> {
+  improved_zones([copy start], margins, max_swaps, seed)[0]
+}
+
+fn improved_zones(
+  start: [List<Size>],
+  margins: [Margin],
+  max_swaps: Size = no_limit,
+  seed: Int = 1,
+) -> List<List<Size>> {
   var copies = copy start, rng = random.new(seed)
-  improve(edit copies, margins, start.map(count => F64(count)), max_swaps, edit rng)
+  weights = start.map(row => row.map(count => F64(count)))
+  improve(edit copies, margins, weights, start[0].size, max_swaps, edit rng)
   copies
 }
 
@@ -76,9 +86,9 @@ test "of swaps that fit equally well, it makes the one that the fitted weights a
   // The last three examples look alike to the target, and start with no copies.
   margins = [margin(6, [0, 1, 1, 1])]
   for wanted in [[4, 1, 2, 3], [4, 3, 2, 1], [4, 0, 6, 0]] {
-    var copies: List<Size> = [10, 0, 0, 0], rng = random.new(each(1..=3))
-    improve(edit copies, margins, wanted.map(count => F64(count)), no_limit, edit rng)
-    expect copies == wanted.map(count => Size(count))
+    var copies: List<List<Size>> = [[10, 0, 0, 0]], rng = random.new(each(1..=3))
+    improve(edit copies, margins, [wanted.map(count => F64(count))], 4, no_limit, edit rng)
+    expect copies[0] == wanted.map(count => Size(count))
   }
 }
 
@@ -91,9 +101,9 @@ test "a tie that the weights don't settle is as likely to go either way" {
 }
 
 test "the fitted weights only settle ties, and never outweigh a better fit" {
-  var copies: List<Size> = [1, 0, 0], rng = random.new(1)
-  improve(edit copies, [margin(3, [0, 2, 3])], [0.0, 1.0, 0.0], 1, edit rng)
-  expect copies == [0, 0, 1]
+  var copies: List<List<Size>> = [[1, 0, 0]], rng = random.new(1)
+  improve(edit copies, [margin(3, [0, 2, 3])], [[0.0, 1.0, 0.0]], 3, 1, edit rng)
+  expect copies[0] == [0, 0, 1]
 }
 
 test "any example may be the first to give up a copy" {
@@ -116,8 +126,44 @@ test "a rounding error doesn't pass for a gain, which could send swaps round in 
       margin(total, [total + 4, total]),
       margin(total, [total, total + 5]),
     ]
-    first = Fit([1, 0], margins)
-    second = Fit([0, 1], margins)
+    scales = View([0, 1, 2], margins, 2).scales
+    first = Fit { gaps: margins.map(each => gap_for([[1, 0]], each)), scales }
+    second = Fit { gaps: margins.map(each => gap_for([[0, 1]], each)), scales }
     expect not first.is_better_than(second) and not second.is_better_than(first)
   }
+}
+
+test "a swap is made in a zone that the target counts, and nowhere else" {
+  margins = [Margin { total: 3, amounts: [0, 1], zones: [1] }]
+  expect improved_zones([[5, 0], [5, 0], [5, 0]], margins) == [[5, 0], [2, 3], [5, 0]]
+}
+
+test "a total for several zones is met by the one that's free to change" {
+  margins = [
+    Margin { total: 1, amounts: [0, 1], zones: [0] },
+    Margin { total: 5, amounts: [0, 1], zones: [0, 1] },
+  ]
+
+  expect improved_zones([[8, 1], [9, 0]], margins, seed: each(1..=5)) == [[8, 1], [5, 4]]
+}
+
+test "the limit on swaps is for all of the zones together" {
+  margins = [Margin { total: 20, amounts: [0, 1], zones: [0, 1] }]
+  expect improved_zones([[10, 0], [10, 0]], margins, max_swaps: 6) == [[7, 3], [7, 3]]
+}
+
+test "each zone's own weights settle its ties" {
+  var copies: List<List<Size>> = [[1, 0, 0], [1, 0, 0]], rng = random.new(each(1..=5))
+  margins = [Margin { total: 2, amounts: [0, 1, 1], zones: [0, 1] }]
+  improve(edit copies, margins, [[0.0, 1.0, 0.0], [0.0, 0.0, 1.0]], 3, no_limit, edit rng)
+  expect copies == [[0, 1, 0], [0, 0, 1]]
+}
+
+test "any zone is as likely to make a swap that only one of them can" {
+  margins = [Margin { total: 1, amounts: [0, 1], zones: [0, 1, 2] }]
+  outcomes =
+    List.filled_by(900, seed => improved_zones(List.filled(3, [1, 0]), margins, seed: seed))
+
+  // The standard error is 14.
+  for zone in 0..3 { expect 250 < outcomes.sum(copies => copies[zone][1]) < 350 }
 }

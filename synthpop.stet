@@ -129,15 +129,21 @@ fn draw(
   options: Options,
 ) -> List<Size> {
   require example_count > 0 or size == 0
-  proved require every margin in margins { margin.amounts.size == example_count }
+  proved require every margin in margins { margin.is_for(1, example_count) }
   claim result.size == size and every source in result { source < example_count }
   claim never panics except [rounding.unusable_weights, too_many_members]
   claim terminates
 
   if size == 0 { return [] }
   weights = fitting.fit_weights(margins, example_count, size, options.max_rounds)
-  var copies = rounding.round_to_copies(weights, size, edit rng)
-  swapping.improve(edit copies, margins, weights, options.max_swaps, edit rng)
+  var copies: List<List<Size>> = [rounding.round_to_copies(weights, size, edit rng)]
+  swapping.improve(edit copies, margins, [weights], example_count, options.max_swaps, edit rng)
+  shuffled_sources(copies[0], edit rng)
+}
+
+// Lists each example once for each of its copies, in a random order.
+fn shuffled_sources(copies: [Size], edit rng: random.Rng) -> List<Size> {
+  claim result.size == copies.sum() and every source in result { source < copies.size }
 
   var sources = List<Size>()
   for example, count in copies { sources.grow_by(count, example) }
