@@ -6,6 +6,7 @@
 // misses totals that could be met. When all of the totals can be met, the weights approach the most
 // even ones that meet them (those of maximum entropy).
 
+import random
 import ./margins { Margin }
 
 // Weights are rounded to whole copies, so a smaller gap than this isn't worth another round.
@@ -15,10 +16,17 @@ const close_enough = 0.001
 // every count above zero, and every factor within a float's range.
 const least_weight = 1e-100
 
+// A town's rounds cost far more than one place's, and if its totals conflict, no gap ever closes.
+// So they go on only until the average weight moves by less than this in a round.
+const at_rest = 1e-8
+
 // The examples that add the same amount to a count, and so are scaled by the same factor.
 type Band { amount: F64, examples: List<Size> }
 
 type Goal { total: F64, bands: List<Band> }
+
+// The goals that count just these zones.
+type Region { zones: List<Size>, goals: List<Goal> }
 
 // Returns positive weights that add up to `size`.
 pub fn fit_weights(
@@ -45,6 +53,108 @@ pub fn fit_weights(
   }
 
   weights
+}
+
+// Returns each zone's weights, which add up to its size.
+pub fn fit_zone_weights(
+  margins: [Margin],
+  example_count: Size,
+  sizes: [Size],
+  max_rounds: Size,
+  edit rng: random.Rng,
+) -> List<List<F64>> {
+  proved require every margin in margins { margin.is_for(sizes.size, example_count) }
+  claim result.size == sizes.size and every row in result { row.size == example_count }
+  claim never panics
+  claim terminates
+
+  regions = regions_for(margins, example_count, sizes, edit rng)
+  var weights = sizes.map(size => List.filled(example_count, F64(size) / F64(example_count)))
+  weight_count = F64(sizes.count(size => size > 0)) * F64(example_count)
+  for _ in 0..max_rounds {
+    before = copy weights
+    for region in regions { region.rescale(edit weights, example_count) }
+    if distance(weights, before) <= at_rest * weight_count { break }
+  }
+
+  weights
+}
+
+// Groups the totals by the zones that they count, in the order that they're rescaled.
+fn regions_for(
+  margins: [Margin],
+  example_count: Size,
+  sizes: [Size],
+  edit rng: random.Rng,
+) -> List<Region> {
+  // When totals conflict, the last has its way. Their order is random, so that this doesn't set
+  // apart two zones whose totals are only listed differently.
+  var shuffled = copy margins
+  rng.shuffle(edit shuffled)
+
+  var by_zones = Map<List<Size>, List<Goal>>()
+  for margin in shuffled {
+    // An empty zone has no weights to scale, and a total with only those can't be moved at all.
+    zones = margin.zones.filter(zone => sizes[zone] > 0)
+    if zones.is_empty() { continue }
+
+    size = zones.sum(zone => i128(sizes[zone]))
+    by_zones.get_or_insert(zones, []).push(goal_for(shortfall_if_full(margin, size)))
+  }
+
+  // Each zone's size comes last, since it has to be met even if the targets can't be.
+  for zone, size in sizes {
+    if size == 0 { continue }
+    everyone = Margin { total: size, amounts: List.filled(example_count, 1) }
+    by_zones.get_or_insert([zone], []).push(goal_for(everyone))
+  }
+
+  var regions = by_zones.map((zones, goals) => Region { zones, goals })
+  regions.sort_by(region => -region.zones.size)
+  regions
+}
+
+// A total may need the most that each of `size` groups can give, as in a block where every home is
+// rented. Rescaling would never quite get there, so this says instead that no group falls short,
+// which is a total of zero and takes one step. Any other margin is returned as it is.
+fn shortfall_if_full(margin: Margin, size: i128) -> Margin {
+  most = margin.amounts.max() else 0
+  if size > margin.total or size * most != margin.total { return margin }
+
+  Margin { ..margin, total: 0, amounts: margin.amounts.map(amount => most - amount) }
+}
+
+// Moves the weights of the region's zones toward each of its totals. A total scales an example
+// alike in all of them, so it's enough to rescale their sums, and then share those out as before.
+fn Region.rescale(self, edit weights: [List<F64>], example_count: Size) {
+  if @zones is [zone] {
+    for goal in @goals { _ = goal.rescale(edit weights[zone]) }
+    return
+  }
+
+  var sums = List.filled(example_count, 0.0)
+  for zone in @zones {
+    for example, weight in weights[zone] { sums[example] += weight }
+  }
+
+  var rescaled = copy sums
+  for goal in @goals { _ = goal.rescale(edit rescaled) }
+
+  factors = List.filled_by(example_count, example => rescaled[example] / sums[example])
+  for zone in @zones {
+    edit row = weights[zone]
+    for example, factor in factors { row[example] = max(row[example] * factor, least_weight) }
+  }
+}
+
+// Adds up how far each weight has moved.
+fn distance(weights: [List<F64>], before: [List<F64>]) -> F64 {
+  var sum = 0.0
+  for zone, row in weights {
+    for example, weight in row { sum += (weight - before[zone][example]).abs() }
+  }
+
+  sum
 }
 
 spec fn Goal.is_within(self, example_count: Int) -> Bool {

@@ -61,3 +61,79 @@ test "the weights stay usable for the most extreme totals, groups and sizes" {
     }
   }
 }
+
+fn across(take zones: List<Size>, total: Size, take amounts: List<Size>) -> Margin {
+  Margin { total, amounts, zones }
+}
+
+fn zone_weights(
+  margins: [Margin],
+  example_count: Size,
+  sizes: [Size],
+  max_rounds: Size = 1_000,
+  seed: Int = 1,
+) -> List<List<F64>> {
+  var rng = random.new(seed)
+  fit_zone_weights(margins, example_count, sizes, max_rounds, edit rng)
+}
+
+test "a total for several zones gives each the same mix, and leaves the others alone" {
+  weights = zone_weights([across([0, 2], 10, [1, 0])], 2, [10, 6, 40])
+  expect are_near(weights.flat_map(row => row), [2.0, 8.0, 3.0, 3.0, 8.0, 32.0])
+}
+
+test "the zones' totals and the areas' are met together" {
+  margins = [across([0, 1], 7, [1, 0]), across([1, 2], 12, [1, 0]), across([2], 8, [1, 0])]
+  weights = zone_weights(margins, 2, [10, 10, 10], seed: each(1..=5))
+  expect are_near(weights.flat_map(row => row), [3.0, 7.0, 4.0, 6.0, 8.0, 2.0])
+}
+
+test "a total that needs the most from every group is met in one round" {
+  margins = [across([0], 10, [1, 0, 1]), across([1, 2], 24, [2, 3, 0])]
+  weights = zone_weights(margins, 3, [10, 5, 3], max_rounds: 1)
+  expect are_near(weights.flat_map(row => row), [5.0, 0.0, 5.0, 0.0, 5.0, 0.0, 0.0, 3.0, 0.0])
+}
+
+test "an empty zone has no weight, and a total with nothing to count changes none" {
+  margins = [across([0], 5, [1, 0]), across([], 3, [0, 1]), across([0, 1], 4, [1, 0])]
+  weights = zone_weights(margins, 2, [0, 10])
+  expect weights[0] == [0.0, 0.0] and are_near(weights[1], [4.0, 6.0])
+}
+
+test "rounds stop once the weights do, even if the totals conflict" {
+  margins = [across([0], 40, [1, 0]), across([1], 40, [1, 0]), across([0, 1], 120, [1, 0])]
+  weights = zone_weights(margins, 2, [100, 100], max_rounds: 1 << 56)
+  expect weights.all(row => (row[0] + row[1] - 100.0).abs() < 1e-9)
+}
+
+fn expect_usable(weights: [List<F64>], sizes: [Size]) {
+  for zone, size in sizes {
+    expect weights[zone].all(weight => if size > 0 { weight > 0.0 } else { weight == 0.0 })
+    expect (weights[zone].sum(weight => weight) - F64(size)).abs() <= F64(size) * 1e-9
+  }
+}
+
+test "whatever the totals, each zone's weights are positive and add up to its size" (
+  rows: List<([Bool; 3], Size, [Size; 3])>,
+  sizes: [Size; 3],
+  seed: u8,
+) {
+  margins = rows.map(((covers, total, amounts)) => {
+    across([Size(0), 1, 2].filter(zone => covers[zone]), total, copy amounts[..])
+  })
+
+  expect_usable(zone_weights(margins, 3, sizes, 200, seed), sizes)
+}
+
+test "the zones' weights stay usable for the most extreme totals, groups and sizes" {
+  totals: List<Size> = [0, 1, 1 << 56]
+  amounts: List<Size> = [0, 1, 1 << 48]
+  sizes: List<Size> = [each(1, 1 << 56), 1, 1 << 56]
+  first = across([0, 1], each(totals), [each(amounts), each(amounts), 1])
+  for total in totals {
+    for amount in amounts {
+      margins = [first, across([1, 2], total, [amount, 2, 0]), across([1], 1, [0, 1, amount])]
+      expect_usable(zone_weights(margins, 3, sizes), sizes)
+    }
+  }
+}
