@@ -3,6 +3,8 @@
 
 pub module
 
+part zones
+
 // This covers the modules that it imports too. `draw` names the two panics that are left.
 must only panic explicitly
 
