@@ -96,11 +96,7 @@ pub fn synthesize<Shared: Owned + Copy, Member: Owned + Copy>(
   if not unmatched.is_empty() { fail :unmatched(unmatched) }
   if examples.is_empty() and size > 0 { fail :no_examples }
 
-  margins = targets.map(target => {
-    Margin { total: target.total, amounts: examples.map(example => target.count_in(example)) }
-  })
-
-  sources = draw(margins, examples.size, size, edit rng, options)
+  sources = draw(margins_for(targets, examples, [0]), examples.size, size, edit rng, options)
   groups = sources.map(source => examples[source])
   gaps = measure(groups, targets)
   Population { groups, sources, gaps }
@@ -120,6 +116,18 @@ fn find_unmatched<Shared: Owned, Member: Owned>(
   }
 
   unmatched
+}
+
+// Turns targets that count these zones into plain numbers.
+fn margins_for<Shared: Owned, Member: Owned>(
+  targets: [Target<Shared, Member>],
+  examples: [Group<Shared, Member>],
+  zones: [Size],
+) -> List<Margin> {
+  targets.map(target => {
+    amounts = examples.map(example => target.count_in(example))
+    Margin { total: target.total, amounts, zones }
+  })
 }
 
 // Chooses the example that each group of the population is a copy of.
@@ -160,10 +168,17 @@ pub fn measure<Shared: Owned, Member: Owned>(
 ) -> List<Gap> {
   claim are_true_gaps(result, groups, targets)
 
-  targets.map(target => {
-    count = as_count(groups.sum(group => i128(target.count_in(group))))
-    Gap { name: target.name, total: target.total, count, gap: count - target.total }
-  })
+  targets.map(target => target.gap_at(target.count_among(groups)))
+}
+
+fn Target.gap_at(self, count: Size) -> Gap {
+  Gap { name: @name, total: @total, count, gap: count - @total }
+}
+
+fn Target.count_among(self, groups: [Group<Shared, Member>]) -> Size {
+  claim result == recount(groups, self)
+
+  as_count(groups.sum(group => i128(@count_in(group))))
 }
 
 // Returns how much one group adds to the target's count.

@@ -17,6 +17,22 @@ pub data Area<Shared: Owned, Member: Owned> {
   targets: List<Target<Shared, Member>> = [],
 }
 
+// A zone's name, and what a Population holds.
+pub data FittedZone<Shared: Owned, Member: Owned> {
+  name: Text,
+  groups: List<Group<Shared, Member>>,
+  sources: List<Size>,
+  gaps: List<Gap>,
+}
+
+pub data FittedArea { name: Text, gaps: List<Gap> }
+
+// The zones and the areas are in the order that they were given.
+pub data Town<Shared: Owned, Member: Owned> {
+  zones: List<FittedZone<Shared, Member>>,
+  areas: List<FittedArea>,
+}
+
 pub type Level = zone | area
 
 // An unmatched target of the zone or the area that has this place in its list, and this name.
@@ -41,6 +57,24 @@ TownRefusal is Shown {
 
 fn UnmatchedIn.describe(self) -> Text {
   "target {@target.index} \"{@target.name}\" of {@level.name} {@index} \"{@name}\""
+}
+
+// Fills each zone with copies of the examples, and returns the gap that remains for each target of
+// each zone and area. The limits in `options` are for the whole town.
+pub fn synthesize_town<Shared: Owned + Copy, Member: Owned + Copy>(
+  examples: [Group<Shared, Member>],
+  zones: [Zone<Shared, Member>],
+  areas: [Area<Shared, Member>],
+  edit rng: random.Rng,
+  options: Options = Options {},
+) -> Town<Shared, Member> fails TownRefusal uses nothing {
+  check_town(examples, zones, areas)
+
+  margins = town_margins(examples, zones, areas)
+  sources = draw_town(margins, examples.size, zones.map(zone => zone.size), edit rng, options)
+  fitted = List.filled_by(zones.size, index => zones[index].filled_with(sources[index], examples))
+  reports = areas.map(area => area.measured_in(fitted))
+  Town { zones: fitted, areas: reports }
 }
 
 fn check_town<Shared: Owned, Member: Owned>(
@@ -79,4 +113,63 @@ fn find_unmatched_in_town<Shared: Owned, Member: Owned>(
   }
 
   unmatched
+}
+
+// Returns the places of the zones that the area covers, each once and in order.
+fn Area.covered(self) -> List<Size> {
+  var covered = @zones.map(zone => Size(zone))
+  covered.sort()
+  covered.dedup()
+  covered
+}
+
+fn town_margins<Shared: Owned, Member: Owned>(
+  examples: [Group<Shared, Member>],
+  zones: [Zone<Shared, Member>],
+  areas: [Area<Shared, Member>],
+) -> List<Margin> {
+  var margins = List<Margin>()
+  for index, zone in zones { margins.append(margins_for(zone.targets, examples, [index])) }
+  for area in areas {
+    margins.append(margins_for(area.targets, examples, area.covered()))
+  }
+
+  margins
+}
+
+// Chooses the example that each group of each zone is a copy of.
+fn draw_town(
+  margins: [Margin],
+  example_count: Size,
+  sizes: [Size],
+  edit rng: random.Rng,
+  options: Options,
+) -> List<List<Size>> {
+  weights = fitting.fit_zone_weights(margins, example_count, sizes, options.max_rounds, edit rng)
+  var copies = List.filled_by(sizes.size, zone => {
+    if sizes[zone] == 0 { return List.filled(example_count, Size(0)) }
+    rounding.round_to_copies(weights[zone], sizes[zone], edit rng)
+  })
+
+  swapping.improve(edit copies, margins, weights, example_count, options.max_swaps, edit rng)
+  copies.map(row => shuffled_sources(row, edit rng))
+}
+
+fn Zone.filled_with<Shared: Owned + Copy, Member: Owned + Copy>(
+  self,
+  sources: [Size],
+  examples: [Group<Shared, Member>],
+) -> FittedZone<Shared, Member> {
+  groups = sources.map(source => examples[source])
+  gaps = measure(groups, @targets)
+  FittedZone { name: @name, groups, sources, gaps }
+}
+
+fn Area.measured_in(self, zones: [FittedZone<Shared, Member>]) -> FittedArea {
+  covered = @covered()
+  gaps = @targets.map(target => {
+    target.gap_at(as_count(covered.sum(zone => i128(target.count_among(zones[zone].groups)))))
+  })
+
+  FittedArea { name: @name, gaps }
 }
