@@ -18,6 +18,8 @@ None.
 - Of swaps that fit equally well, the one that's made adds the example that's furthest below its
   rescaled weight in that zone, and of those a random one. An example's place in the list gives it no
   advantage.
+- With several zones, swaps at first lean toward the examples that the whole town has too few of, by
+  their rescaled weights. Each still lowers the misfit, and the last look at nothing else.
 - Zones that the totals can't tell apart get the same mix on average, wherever they are in the list.
 - A group may have no members, a size may be 0, and targets, zones and areas may share a name.
 - A town may have no zones or no areas, and an area may cover nothing. A total with no groups to

@@ -27,6 +27,14 @@ type View {
   scales: List<F64>,
 }
 
+// How many copies the whole town has of each example, and how many the fitting wanted.
+//
+// Left alone, the many swaps that mend the zones' totals each favor a small group, which upsets the
+// areas' totals least. The town then ends up short of members in every category, and no single swap
+// can mend that. So at first a town's swaps are steered: they choose the example to add as though
+// each example's weight were a target too. Each swap still has to lower the real misfit.
+type Drift { copies: List<F64>, weights: List<F64>, scales: List<F64> }
+
 // Swaps until no single swap in any zone would lower the misfit, or until it has made `max_swaps`
 // of them. `copies[zone][example]` is how many copies a zone has of an example, and `weights` says
 // how many the fitting wanted, which settles ties.
@@ -63,13 +71,21 @@ pub fn improve(
   // pass. Otherwise a rare example with many copies to give up would wait on the others each time.
   var waiting = Deque<Size>(), swaps_left = max_swaps, needs_pass = true
   var swaps_left_at_turn = List.filled(turns.size, 0)
+  var drift = if copies.size > 1 { Drift(copies, weights, example_count) } else { none }
   while swaps_left > 0 {
-    decreases (swaps_left, Int(needs_pass), waiting.size)
+    decreases (swaps_left, Int(drift is not none), Int(needs_pass), waiting.size)
     invariant has_same_sizes(copies, old copies)
     invariant every turn in waiting { turn < turns.size }
 
     // The gaps are kept up to date swap by swap, and never drift from a recount.
     invariant are_gaps_of(gaps, copies, margins)
+
+    // Steering can pass over a swap that would help, so it ends with a fresh start for every turn.
+    if waiting.is_empty() and not needs_pass and drift is not none {
+      drift = none
+      needs_pass = true
+      swaps_left_at_turn = List.filled(turns.size, 0)
+    }
 
     // One swap can make another worthwhile, so only a pass that makes none is the last.
     if waiting.is_empty() and needs_pass {
@@ -85,11 +101,20 @@ pub fn improve(
     if swaps_left_at_turn[turn] == swaps_left { continue }
     swaps_left_at_turn[turn] = swaps_left
 
-    if views[zone].swap_out(edit copies, edit gaps, zone, leaving, weights[zone], places[zone]) {
-      swaps_left -= 1
-      waiting.push_back(turn)
-      needs_pass = true
-    }
+    view = views[zone]
+    held = copies[zone]
+    wanted = weights[zone]
+    order = places[zone]
+    (entering, fit) = view.best_swap(gaps, leaving, drift, example => {
+      (F64(held[example]) - wanted[example], order[example])
+    }) else continue
+
+    move_copy(edit copies[zone], leaving, entering)
+    for at, target in view.targets { gaps[target] = fit.gaps[at] }
+    if edit drift is some(town) { town.move_copy(leaving, entering) }
+    swaps_left -= 1
+    waiting.push_back(turn)
+    needs_pass = true
   }
 }
 
@@ -110,33 +135,28 @@ fn shuffled_turns(
   turns
 }
 
-// Replaces a copy of `leaving` in this view's zone with the best example, if that lowers the
-// misfit. Returns whether it did.
-fn View.swap_out(
+// Returns the best example to replace a copy of `leaving` in this view's zone, and the fit that
+// this would give. Returns none unless that would lower the misfit.
+inline fn View.best_swap(
   self,
-  edit copies: List<List<Size>>,
-  edit gaps: List<Gap>,
-  zone: Size,
+  gaps: [Gap],
   leaving: Size,
-  weights: [F64],
-  places: [Int],
-) -> Bool {
-  if @targets.all(target => gaps[target] == 0) { return false }
+  drift: Drift?,
+  rank: fn(Size) -> (F64, Int),
+) -> (Size, Fit)? {
+  if @targets.all(target => gaps[target] == 0) { return none }
 
   fit = Fit { gaps: @targets.map(target => gaps[target]), scales: @scales }
   var trial = copy fit
   trial.remove(@rows[leaving])
-  held = copies[zone]
-  entering = trial.best_addition(@rows, example => {
-    (F64(held[example]) - weights[example], places[example])
-  })
+  entering = if drift is some(town) {
+    cheapest(@rows, (example, row) => trial.rise_from(row) + town.rise_from(leaving, example), rank)
+  } else {
+    cheapest(@rows, (_, row) => trial.rise_from(row), rank)
+  }
 
   trial.add(@rows[entering])
-  if not trial.is_better_than(fit) { return false }
-
-  move_copy(edit copies[zone], leaving, entering)
-  for at, target in @targets { gaps[target] = trial.gaps[at] }
-  true
+  if trial.is_better_than(fit) { (entering, trial) } else { none }
 }
 
 fn move_copy(edit copies: [Size], leaving: Size, entering: Size) {
@@ -263,16 +283,19 @@ fn Fit.remove(edit self, row: [Entry]) {
   }
 }
 
-// Returns the example whose copy would leave the least misfit. Of those that tie, as examples that
+// Returns the example whose copy would raise the misfit least. Of those that tie, as examples that
 // the targets can't tell apart do, it's the one with the lowest rank.
-inline fn Fit.best_addition(self, rows: [List<Entry>], rank: fn(Size) -> (F64, Int)) -> Size {
+inline fn cheapest(
+  rows: [List<Entry>],
+  rise_from: fn(Size, [Entry]) -> F64,
+  rank: fn(Size) -> (F64, Int),
+) -> Size {
   require rows.size > 0
-  proved require @scales.size == @gaps.size and every row in rows { is_within(row, @gaps.size) }
   claim result < rows.size
 
   var best: Size = 0, least = F64.infinity(), best_rank = rank(0)
   for example, row in rows {
-    rise = @rise_from(row)
+    rise = rise_from(example, row)
     if rise < least or (rise == least and rank(example) < best_rank) {
       best = example
       least = rise
@@ -291,6 +314,26 @@ fn Fit.rise_from(self, row: [Entry]) -> F64 {
     amount = F64(entry.amount)
     amount * (2.0 * F64(@gaps[entry.target]) + amount) * @scales[entry.target]
   })
+}
+
+fn Drift.new(copies: [List<Size>], weights: [List<F64>], example_count: Size) -> Drift {
+  wanted = List.filled_by(example_count, example => weights.sum(row => row[example]))
+  Drift {
+    copies: List.filled_by(example_count, example => copies.sum(row => F64(row[example]))),
+    weights: wanted,
+    scales: wanted.map(weight => 1.0 / max(weight, 1.0)),
+  }
+}
+
+// This is `Fit.rise_from` for an example's own weight, once a copy of `leaving` has gone.
+fn Drift.rise_from(self, leaving: Size, example: Size) -> F64 {
+  gap = @copies[example] - F64(Int(example == leaving)) - @weights[example]
+  (2.0 * gap + 1.0) * @scales[example]
+}
+
+fn Drift.move_copy(edit self, leaving: Size, entering: Size) {
+  @copies[leaving] -= 1.0
+  @copies[entering] += 1.0
 }
 
 // The rest is only for proofs. This is what these numbers of copies add to the target's count.

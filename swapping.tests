@@ -149,7 +149,8 @@ test "a total for several zones is met by the one that's free to change" {
 
 test "the limit on swaps is for all of the zones together" {
   margins = [Margin { total: 20, amounts: [0, 1], zones: [0, 1] }]
-  expect improved_zones([[10, 0], [10, 0]], margins, max_swaps: 6) == [[7, 3], [7, 3]]
+  swapped = improved_zones([[10, 0], [10, 0]], margins, max_swaps: 6).map(row => row[1])
+  expect swapped.sum() == 6 and swapped.all(count => count >= 2)
 }
 
 test "each zone's own weights settle its ties" {
@@ -166,4 +167,20 @@ test "any zone is as likely to make a swap that only one of them can" {
 
   // The standard error is 14.
   for zone in 0..3 { expect 250 < outcomes.sum(copies => copies[zone][1]) < 350 }
+}
+
+test "a town's swaps first add the example that the whole town is short of" {
+  // Either example meets the first total. The second is a little better for the other total.
+  margins = [
+    Margin { total: 1, amounts: [0, 1, 1], zones: [0] },
+    Margin { total: 100, amounts: [0, 1, 0], zones: [0, 1] },
+  ]
+
+  var copies: List<List<Size>> = [[1, 0, 0], [0, 1, 0]], rng = random.new(each(1..=3))
+  improve(edit copies, margins, [[0.0, 0.5, 0.5], [0.0, 0.5, 0.5]], 3, 1, edit rng)
+  expect copies == [[0, 0, 1], [0, 1, 0]]
+
+  // In the end only the misfit counts.
+  improve(edit copies, margins, [[0.0, 0.5, 0.5], [0.0, 0.5, 0.5]], 3, no_limit, edit rng)
+  expect copies == [[0, 1, 0], [0, 1, 0]]
 }

@@ -2,7 +2,7 @@
 // that own their homes.
 
 import random
-import synthpop { Group, Target }
+import synthpop { Area, Group, Target, Zone }
 
 pub data Home { is_rented: Bool, cars: Int, income_band: Int }
 pub data Person { age: Int, is_female: Bool, has_job: Bool }
@@ -16,9 +16,66 @@ pub fn survey(count: Size, edit rng: random.Rng) -> List<Household> {
 // Returns 35 totals, counted from a town of `size` households that's then thrown away.
 pub fn census(size: Size, edit rng: random.Rng) -> List<Total> {
   homes = List.filled_by(size, _ => household(0.45, 0.6, edit rng))
-  var targets = categories()
+  counted(homes, categories())
+}
+
+// Totals at three levels: tenure and size for each block, income for each district of 20 blocks,
+// and age by sex for the whole town.
+pub data Plan { zones: List<Zone<Home, Person>>, areas: List<Area<Home, Person>> }
+
+// The totals are counted from copies of the examples, so they can all be met.
+pub fn plan(examples: [Household], zone_count: Size, size: Size, edit rng: random.Rng) -> Plan {
+  blocks = List.filled_by(zone_count, _ => block(examples, size, edit rng))
+  zones = List.filled_by(zone_count, at => {
+    Zone { name: "block {at}", size, targets: counted(blocks[at], named(["rented", "size"])) }
+  })
+
+  var areas = List<Area<Home, Person>>()
+  for from in 0..zone_count by 20 {
+    to = min(from + 20, zone_count)
+    areas.push(area("district {from / 20}", blocks, from, to, named(["income"])))
+  }
+
+  areas.push(area("town", blocks, 0, zone_count, named(["men", "women"])))
+  Plan { zones, areas }
+}
+
+pub fn Plan.blur(edit self, edit rng: random.Rng) {
+  for edit zone in @zones { blur(edit zone.targets, edit rng) }
+  for edit each in @areas { blur(edit each.targets, edit rng) }
+}
+
+// Each block has its own taste for renting, for large households and for high incomes.
+fn block(examples: [Household], size: Size, edit rng: random.Rng) -> List<Household> {
+  renting = 1.5 * rng.normal()
+  growth = 0.3 * rng.normal()
+  income = 0.3 * rng.normal()
+  odds = examples.map(home => {
+    taste = growth * F64(home.members.size) + income * F64(home.shared.income_band)
+    (taste + if home.shared.is_rented { renting } else { 0.0 }).exp()
+  })
+
+  List.filled_by(size, _ => examples[rng.weighted(odds) else panic("there are no examples")])
+}
+
+fn area(
+  name: Str,
+  blocks: [List<Household>],
+  from: Size,
+  to: Size,
+  targets: [Total],
+) -> Area<Home, Person> {
+  homes = blocks[from..to].flat_map(each => each)
+  Area { name, zones: List.filled_by(to - from, at => from + at), targets: counted(homes, targets) }
+}
+
+fn counted(homes: [Household], take targets: List<Total>) -> List<Total> {
   for at, gap in synthpop.measure(homes, targets) { targets[at].total = gap.count }
   targets
+}
+
+fn named(prefixes: [Str]) -> List<Total> {
+  categories().filter(target => prefixes.any(prefix => target.name.starts_with(prefix)))
 }
 
 // Moves each total by up to 5%, so that they conflict, as totals from several sources do.

@@ -82,3 +82,17 @@ fn checksum(sources: [Size]) -> Int {
   for source in sources { sum = (sum * 1_009 + source) % 1_000_000_007 }
   sum
 }
+
+// Without steering, the swaps leave this town short of people of every age, by up to 7.
+test "200 zones meet their own totals, their districts' and the town's" {
+  set_time_limit(120s)
+  var rng = random.new(0)
+  examples = survey(300, edit rng)
+  totals = plan(examples, 200, 50, edit rng)
+  rng = random.new(2)
+  town = synthpop.synthesize_town(examples, totals.zones, totals.areas, edit rng)
+
+  gaps = town.zones.flat_map(each => each.gaps) + town.areas.flat_map(each => each.gaps)
+  expect town.zones.size == 200 and town.zones.all(each => each.groups.size == 50)
+  expect gaps.size == 200 * 7 + 10 * 5 + 18 and gaps.all(each => each.gap.abs() <= 3)
+}
