@@ -17,8 +17,9 @@ const close_enough = 0.001
 const least_weight = 1e-100
 
 // A town's rounds cost far more than one place's, and if its totals conflict, no gap ever closes.
-// So they go on only until the average weight moves by less than this in a round.
-const at_rest = 1e-8
+// So they stop once this many rounds have left every zone's weights close enough to where they
+// were.
+const rounds_per_look = 50
 
 // The examples that add the same amount to a count, and so are scaled by the same factor.
 type Band { amount: F64, examples: List<Size> }
@@ -70,11 +71,13 @@ pub fn fit_zone_weights(
 
   regions = regions_for(margins, example_count, sizes, edit rng)
   var weights = sizes.map(size => List.filled(example_count, F64(size) / F64(example_count)))
-  weight_count = F64(sizes.count(size => size > 0)) * F64(example_count)
-  for _ in 0..max_rounds {
-    before = copy weights
+  var last_seen = copy weights
+  for round in 1..=max_rounds {
     for region in regions { region.rescale(edit weights, example_count) }
-    if distance(weights, before) <= at_rest * weight_count { break }
+    if round % rounds_per_look == 0 {
+      if widest_move(weights, last_seen) < close_enough { break }
+      last_seen = copy weights
+    }
   }
 
   weights
@@ -147,14 +150,16 @@ fn Region.rescale(self, edit weights: [List<F64>], example_count: Size) {
   }
 }
 
-// Adds up how far each weight has moved.
-fn distance(weights: [List<F64>], before: [List<F64>]) -> F64 {
-  var sum = 0.0
+// Adds up how far each zone's weights have moved, and returns the most.
+fn widest_move(weights: [List<F64>], before: [List<F64>]) -> F64 {
+  var widest = 0.0
   for zone, row in weights {
-    for example, weight in row { sum += (weight - before[zone][example]).abs() }
+    var moved = 0.0
+    for example, weight in row { moved += (weight - before[zone][example]).abs() }
+    widest = max(widest, moved)
   }
 
-  sum
+  widest
 }
 
 spec fn Goal.is_within(self, example_count: Int) -> Bool {

@@ -137,3 +137,10 @@ test "the zones' weights stay usable for the most extreme totals, groups and siz
     }
   }
 }
+
+test "a zone that's slow to fit isn't cut short by the many that are done" {
+  // Each of these totals nearly undoes the other's step, so it takes many rounds.
+  margins = [across([7], 2, [0, 0, 1]), across([7], 2_000 + 700 + 600, [1, 2, 1_000])]
+  weights = zone_weights(margins, 3, List.filled(20, 1_002), 100_000)
+  expect (weights[7][0] - 700.0).abs() < 0.1 and (weights[7][1] - 300.0).abs() < 0.1
+}
