@@ -18,6 +18,8 @@ None.
 - Of swaps that fit equally well, the one that's made adds the example that's furthest below its
   rescaled weight in that zone, and of those a random one. An example's place in the list gives it no
   advantage.
+- If a zone's rescaled weights are within 0.0001 of whole numbers in all, it gets those numbers.
+- A town's rescaling stops early once 50 rounds have moved no zone's weights by 0.001 in all.
 - With several zones, swaps at first lean toward the examples that the whole town has too few of, by
   their rescaled weights. Each still lowers the misfit, and the last look at nothing else.
 - Zones that the totals can't tell apart get the same mix on average, wherever they are in the list.

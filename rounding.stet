@@ -6,6 +6,25 @@ import random
 // about this many tickets in all, which is as fine as a float's own digits.
 const ticket_count = 1 << 52
 
+// Rescaling only approaches its answer. If a zone's weights are this near to whole numbers in all,
+// those are taken to be it.
+const nearly_whole = 0.0001
+
+// Rounds one zone's weights, which add up to `size`. Whole numbers that meet every total mustn't be
+// left to chance, however slight: where areas overlap, no single swap may lead back to them.
+pub fn round_zone(weights: [F64], size: Size, edit rng: random.Rng) -> List<Size> {
+  claim result.size == weights.size and result.sum() == size
+  claim never panics except [unusable_weights]
+
+  if weights.sum(weight => (weight - weight.round()).abs()) < nearly_whole {
+    // Beyond 2^53 every float is whole, but they may not add up.
+    nearest = weights.filter_map(weight => Size.of(try weight.round().to_int()))
+    if nearest.size == weights.size and nearest.sum(count => i128(count)) == size { return nearest }
+  }
+
+  round_to_copies(weights, size, edit rng)
+}
+
 // Shares `size` copies among the examples in proportion to their weights, which mustn't be negative
 // or all zero. Each gets its exact share rounded up or down, and on average the exact share itself.
 pub fn round_to_copies(weights: [F64], size: Size, edit rng: random.Rng) -> List<Size> {

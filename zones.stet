@@ -147,8 +147,7 @@ fn draw_town(
 ) -> List<List<Size>> {
   weights = fitting.fit_zone_weights(margins, example_count, sizes, options.max_rounds, edit rng)
   var copies = List.filled_by(sizes.size, zone => {
-    if sizes[zone] == 0 { return List.filled(example_count, Size(0)) }
-    rounding.round_to_copies(weights[zone], sizes[zone], edit rng)
+    rounding.round_zone(weights[zone], sizes[zone], edit rng)
   })
 
   swapping.improve(edit copies, margins, weights, example_count, options.max_swaps, edit rng)

@@ -164,7 +164,9 @@ test "areas may overlap, and a zone that's listed twice counts once" {
     area("Town", [0, 1, 2], [children(15)]),
   ]
 
-  for seed in 0..200 {
+  // The last three once rounded a weight of nearly 3, 4 or 8 the unlikely way, and no swap mended
+  // it.
+  for seed in List.filled_by(200, seed => seed) + [42_121, 183_007, 526_566] {
     town = run(zones, areas, seed)
     expect mixes(town) == [[0, 0, 7, 3], [0, 0, 6, 4], [0, 0, 2, 8]]
     expect all_gaps(town) == [0; 6]
