@@ -230,3 +230,246 @@ test "the limits on rounds and swaps are for the whole town" {
 
   expect 640 <= renters_after[0] <= 644 and renters_after[1] == 900
 }
+
+// The rest compare generated towns with a model that's written from the ticket's words. The numbers
+// are small, so that areas overlap, zones are often empty and many totals conflict.
+type Few = Int where 0 <= it <= 3
+type Dozens = Int where 0 <= it <= 30
+type Decades = List<Few> where it.size <= 3
+type Ask = rented(Dozens) | aged(Few, Dozens)
+type Asks = List<Ask> where it.size <= 3
+type Place = Int where -1 <= it <= 4
+type Places = List<Place> where it.size <= 4
+type Homes = List<(Tenure, Decades)> where it.size <= 4
+type ZoneAsks = List<(Few, Asks)> where it.size <= 4
+type AreaAsks = List<(Places, Asks)> where it.size <= 3
+
+fn Ask.target(self) -> Total {
+  match self {
+    :rented(total) => rented(total)
+    :aged(decade, total) => Target {
+      name: "under {decade}1",
+      total,
+      counts: :members(is_aged(_, 0, decade * 10)),
+    }
+  }
+}
+
+fn Ask.count(self, homes: [Household]) -> Int {
+  match self {
+    :rented(_) => homes.count(home => home.shared == :rented)
+    :aged(decade, _) => homes.sum(home => home.members.count(age => age <= decade * 10))
+  }
+}
+
+fn Ask.gap(self, homes: [Household]) -> Gap {
+  target = @target()
+  count = @count(homes)
+  Gap { name: target.name, total: target.total, count, gap: count - target.total }
+}
+
+type Request { homes: Homes, zone_asks: ZoneAsks, area_asks: AreaAsks }
+
+fn Request.examples(self) -> List<Household> {
+  @homes.map(((shared, decades)) => Group { shared, members: decades.map(each => each * 10) })
+}
+
+fn Request.zones(self) -> List<Zone<Tenure, Int>> {
+  @zone_asks.map(
+    ((size, asks)) => zone("zone of {size}", size * size, asks.map(ask => ask.target()))
+  )
+}
+
+fn Request.areas(self) -> List<Area<Tenure, Int>> {
+  @area_asks.map(((places, asks)) => {
+    area("area of {places}", places.map(place => Int(place)), asks.map(ask => ask.target()))
+  })
+}
+
+fn Request.run(self, seed: Int, options: Options = Options {}) -> Town<Tenure, Int> {
+  var rng = random.new(seed)
+  synthesize_town(@examples(), @zones(), @areas(), edit rng, options)
+}
+
+fn Request.expected_refusal(self) -> TownRefusal? {
+  var unmatched = List<UnmatchedIn>()
+  lists = [
+    (Level.zone, @zones().map(each => each.name), @zone_asks.map(each => each.1)),
+    (Level.area, @areas().map(each => each.name), @area_asks.map(each => each.1)),
+  ]
+
+  for (level, names, all_asks) in lists {
+    for index, asks in all_asks {
+      for at, ask in asks {
+        gap = ask.gap(@examples())
+        if gap.total > 0 and gap.count == 0 {
+          unmatched.push(unmatched_in(level, index, names[index], at, gap.name))
+        }
+      }
+    }
+  }
+
+  if not unmatched.is_empty() { return :unmatched(unmatched) }
+  for index, each in @areas() {
+    for place in each.zones {
+      if @zone_asks.get(place) is none {
+        return :unknown_zone(UnknownZone { index, name: each.name, zone: place })
+      }
+    }
+  }
+
+  if @homes.is_empty() and @zone_asks.any(each => each.0 > 0) { :no_examples } else { none }
+}
+
+// Leaves out what would be refused, since few generated requests would get as far as the fitting.
+fn Request.mended(self) -> Request {
+  var request = copy self
+  if request.homes.is_empty() { request.homes = [(:rented, [1])] }
+  examples = request.examples()
+  for edit each in request.zone_asks { each.1 = each.1.filter(ask => ask.count(examples) > 0) }
+  for edit each in request.area_asks {
+    each.0 = each.0.filter(place => 0 <= place < @zone_asks.size)
+    each.1 = each.1.filter(ask => ask.count(examples) > 0)
+  }
+
+  request
+}
+
+// Returns the gaps of each zone, and then of each area, if the zones have these groups.
+fn Request.gaps(self, groups: [List<Household>]) -> List<List<Gap>> {
+  var gaps = List<List<Gap>>()
+  for index, (_, asks) in @zone_asks { gaps.push(asks.map(ask => ask.gap(groups[index]))) }
+  for (places, asks) in @area_asks {
+    var homes = List<Household>()
+    for index, each in groups {
+      if places.any(place => place == index) { homes.extend(each) }
+    }
+
+    gaps.push(asks.map(ask => ask.gap(homes)))
+  }
+
+  gaps
+}
+
+fn Request.misfit(self, groups: [List<Household>]) -> F64 {
+  @gaps(groups).sum(gaps => gaps.sum(each => F64(each.gap * each.gap) / F64(max(each.total, 1))))
+}
+
+test "any town is refused for the first reason that applies, and for no other" (request: Request) {
+  expect refusal_of(request.examples(), request.zones(), request.areas())
+    == request.expected_refusal()
+}
+
+test "any town gets true copies and true gaps" (wanted: Request, seed: u8) {
+  request = wanted.mended()
+  town = request.run(seed)
+
+  expect town.zones.map(each => (each.name, each.groups.size))
+    == request.zones().map(each => (each.name, Int(each.size)))
+  expect town.areas.map(each => each.name) == request.areas().map(each => each.name)
+  for each in town.zones {
+    expect each.groups == each.sources.map(at => request.examples()[at])
+  }
+
+  expect town.zones.map(each => each.gaps) + town.areas.map(each => each.gaps)
+    == request.gaps(town.zones.map(each => each.groups))
+}
+
+test "each swap betters a town's fit, and they go on until none in any zone would" (
+  wanted: Request,
+  max_rounds: Few,
+  seed: u8,
+) {
+  request = wanted.mended()
+  for rounds in [Size(max_rounds), 100] {
+    // The seed is the same, so each run makes the swaps of the one before, and then more.
+    towns = [0, 1, 2, 3, Options {}.max_swaps].map(max_swaps => {
+      request.run(seed, Options { max_rounds: rounds, max_swaps })
+    })
+
+    stages = towns.map(town => town.zones.map(each => each.groups))
+    for at in 1..5 {
+      expect mixes(towns[at]) == mixes(towns[at - 1])
+        or request.misfit(stages[at]) < request.misfit(stages[at - 1])
+    }
+
+    // One more swap takes one copy from one example, and gives it to another.
+    for at in 1..4 {
+      before = mixes(towns[at - 1]).flat_map(mix => mix)
+      after = mixes(towns[at]).flat_map(mix => mix)
+      expect List.filled_by(after.size, each => (after[each] - before[each]).abs()).sum() <= 2
+    }
+
+    least = request.misfit(stages[4])
+    for index, groups in stages[4] {
+      for leaving in 0..groups.size {
+        for entering in request.examples() {
+          var other = copy stages[4]
+          other[index][leaving] = entering
+          expect least <= request.misfit(other) + 1e-9
+        }
+      }
+    }
+  }
+}
+
+test "a zone's weights are rounded fairly" {
+  // Town's five children scale each home's weight by 2/3 for each child, in both zones.
+  weights = [45.0 / 140.0, 10.0 / 70.0, 45.0 / 140.0, 15.0 / 70.0]
+  sizes: List<Size> = [3, 7]
+  runs = List.filled_by(2_000, seed => {
+    zones = sizes.map(size => zone("Block", size))
+    mixes(run(zones, [area("Town", [0, 1], [children(5)])], seed, Options { max_swaps: 0 }))
+  })
+
+  for index, size in sizes {
+    for at, weight in weights {
+      errors = runs.map(mix => F64(mix[index][at]) - weight * F64(size))
+
+      // The standard error is at most 0.012.
+      expect errors.all(error => error.abs() < 1.0)
+      expect (errors.sum(error => error) / 2_000.0).abs() < 0.04
+    }
+  }
+}
+
+test "of 100 zones of one home, the first is as likely to be rented as the last" {
+  zones = List.filled(100, zone("Lot", 1))
+  areas = [area("Town", List.filled_by(100, place => place), [rented(30)])]
+  runs = List.filled_by(600, seed => renters(run(zones, areas, seed)))
+  expect runs.all(counts => counts.sum() == 30)
+
+  // The standard error is 11.
+  for place in [0, 99] { expect 140 < runs.sum(counts => counts[place]) < 220 }
+}
+
+// If either of two twins is as likely to lead, this fails less than once in 30 million (by
+// Hoeffding).
+fn expect_no_lead(leads: [Int]) {
+  expect leads.sum().pow(2) <= 36 * leads.sum(lead => lead * lead)
+}
+
+// The town reads the same from either end, so each zone and each example has a twin that only
+// differs by its place, and by the order in which its totals are listed.
+test "neither a zone's place in the list nor an example's makes a difference to its chances" (
+  homes: [(Tenure, Decades); 2],
+  size: Few,
+  own: Asks,
+  pair: Asks,
+  whole: Asks,
+  max_rounds: Few,
+) {
+  half = homes.map(each => each)
+  request = Request {
+    homes: half + half.reversed(),
+    zone_asks: [(size, own), (2, []), (size, own.reversed())],
+    area_asks: [([0, 1], pair), ([0, 1, 2], whole), ([2, 1], pair.reversed())],
+  }.mended()
+
+  options = Options { max_rounds, max_swaps: each(0, 2, 1_000) }
+  runs = List.filled_by(100, seed => mixes(request.run(seed, options)))
+  for at in 0..4 {
+    expect_no_lead(runs.map(mix => mix[0][at] - mix[2][at]))
+    expect_no_lead(runs.map(mix => mix[0][at] - mix[0][3 - at]))
+  }
+}
