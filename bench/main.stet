@@ -15,6 +15,15 @@ fn time_run(label: Str, examples: [town.Household], targets: [town.Total], size:
   Console.print("  {label}: {elapsed.ms()} ms, widest gap {widest}, {used} examples used")
 }
 
+fn time_zones(label: Str, examples: [town.Household], plan: town.Plan) {
+  var rng = random.new(2)
+  start = Clock.monotonic()
+  fitted = synthpop.synthesize_town(examples, plan.zones, plan.areas, edit rng)
+  elapsed = Clock.monotonic() - start
+
+  Console.print("  {label}: {elapsed.ms()} ms, widest gap {town.widest_gap(fitted)}")
+}
+
 fn main() {
   for (example_count, size) in [(300, 10_000), (300, 1_000_000), (5_000, 100_000)] {
     var rng = random.new(1)
@@ -25,5 +34,16 @@ fn main() {
 
     town.blur(edit targets, edit rng)
     time_run("each off by up to 5%", examples, targets, size)
+  }
+
+  for (zone_count, size) in [(200, 50), (200, 5_000), (2_000, 50)] {
+    var rng = random.new(1)
+    examples = town.survey(300, edit rng)
+    var plan = town.plan(examples, zone_count, size, edit rng)
+    Console.print("{zone_count} zones of {size} households from 300 examples")
+    time_zones("totals that agree", examples, plan)
+
+    plan.blur(edit rng)
+    time_zones("each off by up to 5%", examples, plan)
   }
 }

@@ -45,6 +45,11 @@ pub fn Plan.blur(edit self, edit rng: random.Rng) {
   for edit each in @areas { blur(edit each.targets, edit rng) }
 }
 
+pub fn widest_gap(town: synthpop.Town<Home, Person>) -> Int {
+  gaps = town.zones.flat_map(each => each.gaps) + town.areas.flat_map(each => each.gaps)
+  gaps.map(each => each.gap.abs()).max() else 0
+}
+
 // Each block has its own taste for renting, for large households and for high incomes.
 fn block(examples: [Household], size: Size, edit rng: random.Rng) -> List<Household> {
   renting = 1.5 * rng.normal()
