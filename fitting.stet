@@ -65,7 +65,7 @@ pub fn fit_zone_weights(
   edit rng: random.Rng,
 ) -> List<List<F64>> {
   proved require every margin in margins { margin.is_for(sizes.size, example_count) }
-  claim result.size == sizes.size and every row in result { row.size == example_count }
+  claim result.size == sizes.size and has_columns(result, example_count)
   claim never panics
   claim terminates
 
@@ -90,6 +90,9 @@ fn regions_for(
   sizes: [Size],
   edit rng: random.Rng,
 ) -> List<Region> {
+  proved require every margin in margins { margin.is_for(sizes.size, example_count) }
+  claim every region in result { region.is_within(sizes.size, example_count) }
+
   // When totals conflict, the last has its way. Their order is random, so that this doesn't set
   // apart two zones whose totals are only listed differently.
   var shuffled = copy margins
@@ -121,6 +124,9 @@ fn regions_for(
 // rented. Rescaling would never quite get there, so this says instead that no group falls short,
 // which is a total of zero and takes one step. Any other margin is returned as it is.
 fn shortfall_if_full(margin: Margin, size: i128) -> Margin {
+  require size >= 0
+  claim result.amounts.size == margin.amounts.size
+
   most = margin.amounts.max() else 0
   if size > margin.total or size * most != margin.total { return margin }
 
@@ -130,6 +136,9 @@ fn shortfall_if_full(margin: Margin, size: i128) -> Margin {
 // Moves the weights of the region's zones toward each of its totals. A total scales an example
 // alike in all of them, so it's enough to rescale their sums, and then share those out as before.
 fn Region.rescale(self, edit weights: [List<F64>], example_count: Size) {
+  proved require @is_within(weights.size, example_count) and has_columns(weights, example_count)
+  claim has_columns(weights, example_count)
+
   if @zones is [zone] {
     for goal in @goals { _ = goal.rescale(edit weights[zone]) }
     return
@@ -152,6 +161,9 @@ fn Region.rescale(self, edit weights: [List<F64>], example_count: Size) {
 
 // Adds up how far each zone's weights have moved, and returns the most.
 fn widest_move(weights: [List<F64>], before: [List<F64>]) -> F64 {
+  proved require before.size == weights.size
+  proved require every zone, row in weights { row.size == before[zone].size }
+
   var widest = 0.0
   for zone, row in weights {
     var moved = 0.0
@@ -160,6 +172,15 @@ fn widest_move(weights: [List<F64>], before: [List<F64>]) -> F64 {
   }
 
   widest
+}
+
+pub spec fn has_columns(weights: [List<F64>], example_count: Int) -> Bool {
+  every row in weights { row.size == example_count }
+}
+
+spec fn Region.is_within(self, zone_count: Int, example_count: Int) -> Bool {
+  (every zone in @zones { zone < zone_count })
+    and every goal in @goals { goal.is_within(example_count) }
 }
 
 spec fn Goal.is_within(self, example_count: Int) -> Bool {

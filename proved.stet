@@ -3,7 +3,7 @@
 import random
 import ./margins
 import ./rounding
-import ./synthpop { Group, Options, Population, Target }
+import ./synthpop { Area, Group, Options, Population, Target, Town, Zone }
 
 pub data Home { monthly_rent: Int }
 pub data Person { age: Int }
@@ -31,6 +31,15 @@ pub fn synthesize_by_tests_that_may_panic(
   synthpop.synthesize(examples, targets, size, edit rng)
 }
 
+pub fn synthesize_town_by_tests_that_may_panic(
+  examples: [Group<Home, Person>],
+  zones: [Zone<Home, Person>],
+  areas: [Area<Home, Person>],
+  edit rng: random.Rng,
+) -> Town<Home, Person> {
+  synthpop.synthesize_town(examples, zones, areas, edit rng)
+}
+
 // `draw` claims this of the fitting. Here it's claimed of a whole call, with all that it uses from
 // std. These types differ from those above, so that no test that may panic fits them.
 pub fn synthesize_by_safe_tests(
@@ -44,6 +53,19 @@ pub fn synthesize_by_safe_tests(
   claim terminates
 
   synthpop.synthesize(examples, targets, size, edit rng, options)
+}
+
+pub fn synthesize_town_by_safe_tests(
+  examples: [Group<Bool, u8>],
+  zones: [Zone<Bool, u8>],
+  areas: [Area<Bool, u8>],
+  edit rng: random.Rng,
+  options: Options,
+) -> Town<Bool, u8> {
+  claim never panics except [rounding.unusable_weights, margins.too_many_members]
+  claim terminates
+
+  synthpop.synthesize_town(examples, zones, areas, edit rng, options)
 }
 
 pub fn safe_targets(total: Size, age: u8) -> List<Target<Bool, u8>> {

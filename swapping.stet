@@ -5,7 +5,7 @@
 // proportion to its size, and a small category isn't wiped out to please a large one.
 
 import random
-import ./margins { Margin, as_count, too_many_members }
+import ./margins { Margin, are_places, as_count, too_many_members }
 
 // A copy of some example adds `amount` to the count of the target at this index.
 type Entry { target: Size, amount: Size }
@@ -26,6 +26,7 @@ type View {
   rows: List<List<Entry>>,  // There's a row for each example.
   scales: List<F64>,
 }
+  claim @scales.size == @targets.size and every row in @rows { is_within(row, @targets.size) }
 
 // How many copies the whole town has of each example, and how many the fitting wanted.
 //
@@ -34,6 +35,7 @@ type View {
 // can mend that. So at first a town's swaps are steered: they choose the example to add as though
 // each example's weight were a target too. Each swap still has to lower the real misfit.
 type Drift { copies: List<F64>, weights: List<F64>, scales: List<F64> }
+  claim @copies.size == @weights.size == @scales.size
 
 // Swaps until no single swap in any zone would lower the misfit, or until it has made `max_swaps`
 // of them. `copies[zone][example]` is how many copies a zone has of an example, and `weights` says
@@ -64,8 +66,7 @@ pub fn improve(
   // Each zone's examples take turns to give up one copy, so that none is drained ahead of the
   // others. Their order also settles exact ties, so it's random: the caller's lists may be sorted.
   turns = shuffled_turns(copies.size, example_count, edit rng)
-  var places = List.filled(copies.size, List.filled(example_count, 0))
-  for place, (zone, example) in turns { places[zone][example] = place }
+  places = places_in(turns, copies.size, example_count)
 
   // A turn searches all of the examples, so one whose turn doesn't help sits out the rest of the
   // pass. Otherwise a rare example with many copies to give up would wait on the others each time.
@@ -76,6 +77,8 @@ pub fn improve(
     decreases (swaps_left, Int(drift is not none), Int(needs_pass), waiting.size)
     invariant has_same_sizes(copies, old copies)
     invariant every turn in waiting { turn < turns.size }
+    invariant swaps_left_at_turn.size == turns.size
+    invariant if drift is some(town) { town.copies.size == example_count }
 
     // The gaps are kept up to date swap by swap, and never drift from a recount.
     invariant are_gaps_of(gaps, copies, margins)
@@ -89,7 +92,7 @@ pub fn improve(
 
     // One swap can make another worthwhile, so only a pass that makes none is the last.
     if waiting.is_empty() and needs_pass {
-      for turn in 0..turns.size { waiting.push_back(turn) }
+      waiting = Deque.of(List.filled_by(turns.size, turn => Size(turn)))
       needs_pass = false
     }
 
@@ -102,15 +105,18 @@ pub fn improve(
     swaps_left_at_turn[turn] = swaps_left
 
     view = views[zone]
-    held = copies[zone]
-    wanted = weights[zone]
-    order = places[zone]
-    (entering, fit) = view.best_swap(gaps, leaving, drift, example => {
-      (F64(held[example]) - wanted[example], order[example])
-    }) else continue
+    proof can_leave(view, zone, leaving, gaps, copies, margins)
+    (entering, fit) =
+      view.best_swap(gaps, leaving, drift, copies[zone], weights[zone], places[zone]) else continue
 
+    spec copies_before = copies
+    spec gaps_before = gaps
     move_copy(edit copies[zone], leaving, entering)
-    for at, target in view.targets { gaps[target] = fit.gaps[at] }
+    view.record(fit.gaps, edit gaps)
+    proof stay_true(
+      view, zone, leaving, entering, gaps_before, gaps, copies_before, copies, margins,
+    )
+
     if edit drift is some(town) { town.move_copy(leaving, entering) }
     swaps_left -= 1
     waiting.push_back(turn)
@@ -135,28 +141,61 @@ fn shuffled_turns(
   turns
 }
 
+// Returns the place of each zone's examples among the turns.
+fn places_in(turns: [(Size, Size)], zone_count: Size, example_count: Size) -> List<List<Int>> {
+  proved require every turn in turns { turn.0 < zone_count and turn.1 < example_count }
+  claim result.size == zone_count and every row in result { row.size == example_count }
+
+  var places = List.filled(zone_count, List.filled(example_count, 0))
+  for place, (zone, example) in turns { places[zone][example] = place }
+  places
+}
+
 // Returns the best example to replace a copy of `leaving` in this view's zone, and the fit that
 // this would give. Returns none unless that would lower the misfit.
-inline fn View.best_swap(
+fn View.best_swap(
   self,
   gaps: [Gap],
   leaving: Size,
   drift: Drift?,
-  rank: fn(Size) -> (F64, Int),
+  copies: [Size],
+  weights: [F64],
+  places: [Int],
 ) -> (Size, Fit)? {
+  require leaving < @rows.size and @rows.size == copies.size == weights.size == places.size
+  proved require if drift is some(town) { town.copies.size == @rows.size }
+  proved require @can_lose(leaving, gaps)
+  claim if every target in @targets { gaps[target] == 0 } { result is none }
+  claim if result is some((entering, fit)) {
+    entering < @rows.size and fit.gaps.size == @targets.size and every at, target in @targets {
+      fit.gaps[at] == gaps[target] + @change(at, leaving, entering)
+    }
+  }
+
   if @targets.all(target => gaps[target] == 0) { return none }
 
   fit = Fit { gaps: @targets.map(target => gaps[target]), scales: @scales }
   var trial = copy fit
   trial.remove(@rows[leaving])
   entering = if drift is some(town) {
-    cheapest(@rows, (example, row) => trial.rise_from(row) + town.rise_from(leaving, example), rank)
+    cheapest(copies, weights, places, example => {
+      trial.rise_from(@rows[example]) + town.rise_from(leaving, example)
+    })
   } else {
-    cheapest(@rows, (_, row) => trial.rise_from(row), rank)
+    cheapest(copies, weights, places, example => trial.rise_from(@rows[example]))
   }
 
   trial.add(@rows[entering])
   if trial.is_better_than(fit) { (entering, trial) } else { none }
+}
+
+// Puts a swap's gaps back among those of the whole town.
+fn View.record(self, changed: [Gap], edit gaps: [Gap]) {
+  proved require changed.size == @targets.size and are_places(@targets, gaps.size)
+  claim every at, target in @targets { gaps[target] == changed[at] }
+  claim every target, gap in gaps { @targets.has(target) or gap == (old gaps)[target] }
+
+  for at, target in @targets { gaps[target] = changed[at] }
 }
 
 fn move_copy(edit copies: [Size], leaving: Size, entering: Size) {
@@ -200,16 +239,44 @@ fn entries_for(amounts: [Size]) -> List<Entry> {
 
 fn views_for(margins: [Margin], zone_count: Size, example_count: Size) -> List<View> {
   proved require every margin in margins { margin.is_for(zone_count, example_count) }
+  claim result.size == zone_count
+  claim every zone, view in result {
+    view.rows.size == example_count and view.shows(zone, margins)
+  }
+
+  targets_by_zone(margins, zone_count).map(targets => View(targets, margins, example_count))
+}
+
+fn targets_by_zone(margins: [Margin], zone_count: Size) -> List<List<Size>> {
+  proved require every margin in margins { are_places(margin.zones, zone_count) }
+  claim result.size == zone_count
+  claim every zone, targets in result { are_targets_of(targets, zone, margins, margins.size) }
 
   var by_zone = List.filled(zone_count, List<Size>())
   for target, margin in margins {
-    for zone in margin.zones { by_zone[zone].push(target) }
+    invariant by_zone.size == zone_count
+    invariant every zone, targets in by_zone { are_targets_of(targets, zone, margins, target) }
+
+    spec before = by_zone
+    for at, zone in margin.zones {
+      invariant by_zone.size == zone_count
+      invariant every each, targets in by_zone {
+        targets == if margin.zones[..at].has(each) { before[each] + [target] } else { before[each] }
+      }
+
+      by_zone[zone].push(target)
+    }
   }
 
-  by_zone.map(targets => View(targets, margins, example_count))
+  by_zone
 }
 
 fn View.new(targets: [Size], margins: [Margin], example_count: Size) -> View {
+  proved require every target in targets { target < margins.size }
+  proved require every margin in margins { margin.amounts.size == example_count }
+  claim result.targets == targets and result.rows.size == example_count
+  claim result.has_amounts_of(margins)
+
   rows = List.filled_by(example_count, example => {
     entries_for(targets.map(target => margins[target].amounts[example]))
   })
@@ -284,22 +351,27 @@ fn Fit.remove(edit self, row: [Entry]) {
 }
 
 // Returns the example whose copy would raise the misfit least. Of those that tie, as examples that
-// the targets can't tell apart do, it's the one with the lowest rank.
+// the targets can't tell apart do, it's the one furthest below its weight, and then the first in
+// turn.
 inline fn cheapest(
-  rows: [List<Entry>],
-  rise_from: fn(Size, [Entry]) -> F64,
-  rank: fn(Size) -> (F64, Int),
+  copies: [Size],
+  weights: [F64],
+  places: [Int],
+  rise_from: fn(Size) -> F64,
 ) -> Size {
-  require rows.size > 0
-  claim result < rows.size
+  require 0 < copies.size and copies.size == weights.size == places.size
+  claim result < copies.size
 
-  var best: Size = 0, least = F64.infinity(), best_rank = rank(0)
-  for example, row in rows {
-    rise = rise_from(example, row)
-    if rise < least or (rise == least and rank(example) < best_rank) {
+  var best: Size = 0, least = F64.infinity(), best_rank = (F64.infinity(), 0)
+  for example in 0..copies.size {
+    rise = rise_from(example)
+    if rise > least { continue }
+
+    rank = (F64(copies[example]) - weights[example], places[example])
+    if rise < least or rank < best_rank {
       best = example
       least = rise
-      best_rank = rank(example)
+      best_rank = rank
     }
   }
 
@@ -317,6 +389,10 @@ fn Fit.rise_from(self, row: [Entry]) -> F64 {
 }
 
 fn Drift.new(copies: [List<Size>], weights: [List<F64>], example_count: Size) -> Drift {
+  proved require every row in copies { row.size == example_count }
+  proved require every row in weights { row.size == example_count }
+  claim result.copies.size == example_count
+
   wanted = List.filled_by(example_count, example => weights.sum(row => row[example]))
   Drift {
     copies: List.filled_by(example_count, example => copies.sum(row => F64(row[example]))),
@@ -327,17 +403,23 @@ fn Drift.new(copies: [List<Size>], weights: [List<F64>], example_count: Size) ->
 
 // This is `Fit.rise_from` for an example's own weight, once a copy of `leaving` has gone.
 fn Drift.rise_from(self, leaving: Size, example: Size) -> F64 {
+  require example < @copies.size
+
   gap = @copies[example] - F64(Int(example == leaving)) - @weights[example]
   (2.0 * gap + 1.0) * @scales[example]
 }
 
 fn Drift.move_copy(edit self, leaving: Size, entering: Size) {
+  require leaving < @copies.size and entering < @copies.size
+
   @copies[leaving] -= 1.0
   @copies[entering] += 1.0
 }
 
 // The rest is only for proofs. This is what these numbers of copies add to the target's count.
 pub spec fn count_for(copies: [Size], margin: Margin) -> Int {
+  claim result >= 0
+
   range_list(0, copies.size).sum(example => part_of(copies, margin, example))
 }
 
@@ -364,6 +446,36 @@ spec fn are_gaps_of(gaps: [Gap], copies: [List<Size>], margins: [Margin]) -> Boo
   }
 }
 
+// Of the first `count` margins, these are the ones that count the zone, each once.
+spec fn are_targets_of(targets: [Size], zone: Int, margins: [Margin], count: Int) -> Bool {
+  are_places(targets, count) and every target, margin in margins {
+    if target < count { targets.has(target) == margin.zones.has(zone) }
+  }
+}
+
+spec fn View.shows(self, zone: Int, margins: [Margin]) -> Bool {
+  are_targets_of(@targets, zone, margins, margins.size) and @has_amounts_of(margins)
+}
+
+spec fn View.has_amounts_of(self, margins: [Margin]) -> Bool {
+  every at, target in @targets {
+    target < margins.size
+      and margins[target].amounts.size == @rows.size
+      and every example, row in @rows { added_by(row, at) == margins[target].amounts[example] }
+  }
+}
+
+// No count would fall below zero.
+spec fn View.can_lose(self, leaving: Size, gaps: [Gap]) -> Bool {
+  leaving < @rows.size and every at, target in @targets {
+    target < gaps.size and gaps[target] - added_by(@rows[leaving], at) >= -(1 << 56)
+  }
+}
+
+spec fn View.change(self, at: Int, leaving: Size, entering: Size) -> Int {
+  added_by(@rows.get(entering) else [], at) - added_by(@rows.get(leaving) else [], at)
+}
+
 spec fn is_within(row: [Entry], target_count: Int) -> Bool {
   every entry in row { entry.target < target_count }
 }
@@ -381,4 +493,81 @@ proof fn one_more_copy(fewer: [Size], more: [Size], margin: Margin, example: Siz
   require example < fewer.size and fewer.size == more.size == margin.amounts.size
   require every at, count in more { count == fewer[at] + Int(at == example) }
   claim count_for(more, margin) == count_for(fewer, margin) + margin.amounts[example]
+}
+
+proof fn can_leave(
+  view: View,
+  zone: Size,
+  leaving: Size,
+  gaps: [Gap],
+  copies: [List<Size>],
+  margins: [Margin],
+) {
+  require zone < copies.size and leaving < copies[zone].size == view.rows.size
+  require copies[zone][leaving] > 0
+  require view.shows(zone, margins) and are_gaps_of(gaps, copies, margins)
+  claim view.can_lose(leaving, gaps)
+
+  prove every target in view.targets {
+    margins[target].amounts[leaving] <= count_across(copies, margins[target])
+  } by {
+    has_each_amount(copies[zone], margins[target], leaving)
+    has_each_zone(copies, margins[target], zone)
+  }
+}
+
+proof fn has_each_zone(copies: [List<Size>], margin: Margin, zone: Size) {
+  require zone < copies.size and margin.zones.has(zone)
+  claim count_for(copies[zone], margin) <= count_across(copies, margin)
+}
+
+// A change in one zone changes a count once if the target lists that zone, and otherwise not at
+// all.
+proof fn one_zone_changes(before: [List<Size>], after: [List<Size>], margin: Margin, zone: Size) {
+  require zone < before.size == after.size and are_places(margin.zones, before.size)
+  require every other, row in after { other == zone or row == before[other] }
+  claim count_across(after, margin) - count_across(before, margin)
+    == if margin.zones.has(zone) {
+      count_for(after[zone], margin) - count_for(before[zone], margin)
+    } else {
+      0
+    }
+}
+
+// If the gaps of a zone's view follow a swap there, all of the town's gaps are still true.
+proof fn stay_true(
+  view: View,
+  zone: Size,
+  leaving: Size,
+  entering: Size,
+  old_gaps: [Gap],
+  gaps: [Gap],
+  before: [List<Size>],
+  after: [List<Size>],
+  margins: [Margin],
+) {
+  require zone < before.size == after.size
+    and leaving < view.rows.size
+    and entering < view.rows.size
+  require every margin in margins { margin.is_for(before.size, view.rows.size) }
+  require view.shows(zone, margins) and are_gaps_of(old_gaps, before, margins)
+  require every other, row in after { other == zone or row == before[other] }
+  require every margin in margins {
+    count_for(after[zone], margin)
+      == count_for(before[zone], margin) - margin.amounts[leaving] + margin.amounts[entering]
+  }
+
+  require gaps.size == old_gaps.size
+  require every at, target in view.targets {
+    gaps[target] == old_gaps[target] + view.change(at, leaving, entering)
+  }
+
+  require every target, gap in gaps { view.targets.has(target) or gap == old_gaps[target] }
+  claim are_gaps_of(gaps, after, margins)
+
+  prove every target, margin in margins {
+    gaps[target] == count_across(after, margin) - margin.total
+  } by {
+    one_zone_changes(before, after, margin, zone)
+  }
 }

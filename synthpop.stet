@@ -10,7 +10,7 @@ must only panic explicitly
 
 import random
 import ./fitting
-import ./margins { Margin, as_count, too_many_members }
+import ./margins { Margin, are_places, as_count, too_many_members }
 import ./rounding
 import ./swapping
 
@@ -124,6 +124,10 @@ fn margins_for<Shared: Owned, Member: Owned>(
   examples: [Group<Shared, Member>],
   zones: [Size],
 ) -> List<Margin> {
+  claim every margin in result {
+    margin.amounts.size == examples.size and margin.zones == zones
+  }
+
   targets.map(target => {
     amounts = examples.map(example => target.count_in(example))
     Margin { total: target.total, amounts, zones }

@@ -68,6 +68,31 @@ pub fn synthesize_town<Shared: Owned + Copy, Member: Owned + Copy>(
   edit rng: random.Rng,
   options: Options = Options {},
 ) -> Town<Shared, Member> fails TownRefusal uses nothing {
+  claim if succeeds {
+    result.zones.size == zones.size
+      and every index, zone in zones { is_true_zone(result.zones[index], zone, examples) }
+  }
+
+  claim if succeeds {
+    result.areas.size == areas.size
+      and every index, area in areas { is_true_area(result.areas[index], area, result.zones) }
+  }
+
+  claim if has_unmatched(examples, zones, areas) {
+    fails TownRefusal.unmatched(listed) and lists_unmatched_in_town(listed, examples, zones, areas)
+  } else if any area in areas { not area.lists_only(zones.size) } {
+    fails TownRefusal.unknown_zone(named) and is_first_unknown(named, areas, zones.size)
+  } else if examples.size == 0 and any zone in zones { zone.size > 0 } {
+    fails TownRefusal.no_examples
+  } else {
+    succeeds
+  }
+
+  // A refusal comes before any fitting, and uses none of the random numbers.
+  claim draw_town.calls.size == if fails { 0 } else { 1 }
+  claim never uses fitting.fit_zone_weights except [draw_town]
+  claim if fails { identical(rng, old rng) }
+
   check_town(examples, zones, areas)
 
   margins = town_margins(examples, zones, areas)
@@ -99,24 +124,55 @@ fn find_unmatched_in_town<Shared: Owned, Member: Owned>(
   zones: [Zone<Shared, Member>],
   areas: [Area<Shared, Member>],
 ) -> List<UnmatchedIn> {
+  claim lists_unmatched_in_town(result, examples, zones, areas)
+
   var unmatched = List<UnmatchedIn>()
   for index, zone in zones {
-    for target in find_unmatched(examples, zone.targets) {
-      unmatched.push(UnmatchedIn { level: :zone, index, name: zone.name, target })
-    }
+    invariant lists_unmatched_in_town(unmatched, examples, zones[..index], areas[..0])
+
+    add_unmatched(edit unmatched, :zone, index, zone.name, zone.targets, examples)
   }
 
   for index, area in areas {
-    for target in find_unmatched(examples, area.targets) {
-      unmatched.push(UnmatchedIn { level: :area, index, name: area.name, target })
-    }
+    invariant lists_unmatched_in_town(unmatched, examples, zones, areas[..index])
+
+    add_unmatched(edit unmatched, :area, index, area.name, area.targets, examples)
   }
 
   unmatched
 }
 
+// Adds one zone's or area's unmatched targets to the end of the list.
+fn add_unmatched<Shared: Owned, Member: Owned>(
+  edit listed: List<UnmatchedIn>,
+  level: Level,
+  index: Size,
+  name: Str,
+  targets: [Target<Shared, Member>],
+  examples: [Group<Shared, Member>],
+) {
+  spec from = (old listed).size
+  claim from <= listed.size and every at, each in old listed { listed[at] == each }
+  claim every at in from..listed.size {
+    listed[at].level == level
+      and listed[at].index == index
+      and listed[at].is_from(name, targets, examples)
+  }
+
+  claim every at in from + 1..listed.size { listed[at - 1].comes_before(listed[at]) }
+  claim leaves_none_out(listed, level, index, targets, examples)
+
+  found = find_unmatched(examples, targets)
+  listed.append(found.map(target => UnmatchedIn { level, index, name, target }))
+  prove every at, target in found { listed[from + at].target == target }
+}
+
 // Returns the places of the zones that the area covers, each once and in order.
-fn Area.covered(self) -> List<Size> {
+fn Area.covered(self, zone_count: Size) -> List<Size> {
+  proved require @lists_only(zone_count)
+  claim are_places(result, zone_count)
+  claim every zone in 0..zone_count { result.has(zone) == @zones.has(zone) }
+
   var covered = @zones.map(zone => Size(zone))
   covered.sort()
   covered.dedup()
@@ -128,10 +184,13 @@ fn town_margins<Shared: Owned, Member: Owned>(
   zones: [Zone<Shared, Member>],
   areas: [Area<Shared, Member>],
 ) -> List<Margin> {
+  proved require every area in areas { area.lists_only(zones.size) }
+  claim every margin in result { margin.is_for(zones.size, examples.size) }
+
   var margins = List<Margin>()
   for index, zone in zones { margins.append(margins_for(zone.targets, examples, [index])) }
   for area in areas {
-    margins.append(margins_for(area.targets, examples, area.covered()))
+    margins.append(margins_for(area.targets, examples, area.covered(zones.size)))
   }
 
   margins
@@ -145,13 +204,36 @@ fn draw_town(
   edit rng: random.Rng,
   options: Options,
 ) -> List<List<Size>> {
+  proved require every margin in margins { margin.is_for(sizes.size, example_count) }
+  claim result.size == sizes.size and every zone, sources in result {
+    sources.size == sizes[zone] and every source in sources { source < example_count }
+  }
+
+  claim never panics except [rounding.unusable_weights, too_many_members]
+  claim terminates
+
   weights = fitting.fit_zone_weights(margins, example_count, sizes, options.max_rounds, edit rng)
-  var copies = List.filled_by(sizes.size, zone => {
-    rounding.round_zone(weights[zone], sizes[zone], edit rng)
-  })
+  var copies = List<List<Size>>()
+  for zone, size in sizes {
+    invariant copies.size == zone
+    invariant every at, row in copies { row.size == example_count and row.sum() == sizes[at] }
+
+    copies.push(rounding.round_zone(weights[zone], size, edit rng))
+  }
 
   swapping.improve(edit copies, margins, weights, example_count, options.max_swaps, edit rng)
-  copies.map(row => shuffled_sources(row, edit rng))
+  prove every zone, row in copies { row.size == example_count and row.sum() == sizes[zone] }
+
+  var sources = List<List<Size>>()
+  for zone, row in copies {
+    invariant sources.size == zone and every at, drawn in sources {
+      drawn.size == sizes[at] and every source in drawn { source < example_count }
+    }
+
+    sources.push(shuffled_sources(row, edit rng))
+  }
+
+  sources
 }
 
 fn Zone.filled_with<Shared: Owned + Copy, Member: Owned + Copy>(
@@ -159,16 +241,198 @@ fn Zone.filled_with<Shared: Owned + Copy, Member: Owned + Copy>(
   sources: [Size],
   examples: [Group<Shared, Member>],
 ) -> FittedZone<Shared, Member> {
+  proved require sources.size == @size and every source in sources { source < examples.size }
+  claim is_true_zone(result, self, examples)
+
   groups = sources.map(source => examples[source])
   gaps = measure(groups, @targets)
   FittedZone { name: @name, groups, sources, gaps }
 }
 
 fn Area.measured_in(self, zones: [FittedZone<Shared, Member>]) -> FittedArea {
-  covered = @covered()
-  gaps = @targets.map(target => {
-    target.gap_at(as_count(covered.sum(zone => i128(target.count_among(zones[zone].groups)))))
-  })
+  proved require @lists_only(zones.size)
+  claim is_true_area(result, self, zones)
+
+  covered = @covered(zones.size)
+  gaps = @targets.map(target => target.gap_at(target.count_over(zones, covered)))
+  prove every target in @targets {
+    covered.sum(zone => recount_zone(zones, zone, target)) == recount_area(zones, @zones, target)
+  } by {
+    counts_each_once(zones, covered, @zones, target, zones.size)
+  }
 
   FittedArea { name: @name, gaps }
+}
+
+fn Target.count_over(self, zones: [FittedZone<Shared, Member>], covered: [Size]) -> Size {
+  proved require every zone in covered { zone < zones.size }
+  claim result == covered.sum(zone => recount_zone(zones, zone, self))
+
+  var count: Size = 0
+  for zone in covered {
+    count = as_count(i128(@count_among(zones[zone].groups)) + count)
+  }
+
+  count
+}
+
+// The rest is only for claims. The zone has its name and size, intact copies and true gaps.
+pub spec fn is_true_zone<Shared: Owned, Member: Owned>(
+  fitted: FittedZone<Shared, Member>,
+  zone: Zone<Shared, Member>,
+  examples: [Group<Shared, Member>],
+) -> Bool {
+  fitted.name == zone.name
+    and fitted.groups.size == zone.size
+    and fitted.sources.size == zone.size
+    and are_true_gaps(fitted.gaps, fitted.groups, zone.targets)
+    and every at, source in fitted.sources {
+      source < examples.size and identical(fitted.groups[at], examples[source])
+    }
+}
+
+pub spec fn is_true_area<Shared: Owned, Member: Owned>(
+  fitted: FittedArea,
+  area: Area<Shared, Member>,
+  zones: [FittedZone<Shared, Member>],
+) -> Bool {
+  fitted.name == area.name
+    and fitted.gaps.size == area.targets.size
+    and every at, target in area.targets {
+      fitted.gaps[at].name == target.name
+        and fitted.gaps[at].total == target.total
+        and fitted.gaps[at].count == recount_area(zones, area.zones, target)
+        and fitted.gaps[at].gap == recount_area(zones, area.zones, target) - target.total
+    }
+}
+
+// This goes through the town's zones and not the area's list, so each can only count once.
+pub spec fn recount_area<Shared: Owned, Member: Owned>(
+  zones: [FittedZone<Shared, Member>],
+  listed: [Int],
+  target: Target<Shared, Member>,
+) -> Int {
+  range_list(0, zones.size).sum(index => {
+    if listed.has(index) { recount_zone(zones, index, target) } else { 0 }
+  })
+}
+
+pub spec fn recount_zone<Shared: Owned, Member: Owned>(
+  zones: [FittedZone<Shared, Member>],
+  index: Int,
+  target: Target<Shared, Member>,
+) -> Int {
+  if zones.get(index) is some(zone) { recount(zone.groups, target) } else { 0 }
+}
+
+pub spec fn Area.lists_only(self, zone_count: Int) -> Bool {
+  every zone in @zones { 0 <= zone < zone_count }
+}
+
+// It names the first area that lists a zone that doesn't exist, and that area's first such number.
+pub spec fn is_first_unknown<Shared: Owned, Member: Owned>(
+  named: UnknownZone,
+  areas: [Area<Shared, Member>],
+  zone_count: Int,
+) -> Bool {
+  named.index < areas.size
+    and named.name == areas[named.index].name
+    and not (0 <= named.zone < zone_count)
+    and (every index in 0..named.index { areas[index].lists_only(zone_count) })
+    and any at, zone in areas[named.index].zones {
+      zone == named.zone
+        and every earlier in 0..at { 0 <= areas[named.index].zones[earlier] < zone_count }
+    }
+}
+
+pub spec fn has_unmatched<Shared: Owned, Member: Owned>(
+  examples: [Group<Shared, Member>],
+  zones: [Zone<Shared, Member>],
+  areas: [Area<Shared, Member>],
+) -> Bool {
+  (any zone in zones {
+    any target in zone.targets { is_unmatched(target, examples) }
+  })
+    or any area in areas {
+      any target in area.targets { is_unmatched(target, examples) }
+    }
+}
+
+// The list has all of the unmatched targets and no others, each once and in order.
+pub spec fn lists_unmatched_in_town<Shared: Owned, Member: Owned>(
+  listed: [UnmatchedIn],
+  examples: [Group<Shared, Member>],
+  zones: [Zone<Shared, Member>],
+  areas: [Area<Shared, Member>],
+) -> Bool {
+  (every each in listed {
+    match each.level {
+      :zone => each.index < zones.size
+        and each.is_from(zones[each.index].name, zones[each.index].targets, examples)
+      :area => each.index < areas.size
+        and each.is_from(areas[each.index].name, areas[each.index].targets, examples)
+    }
+  })
+    and (every index, zone in zones {
+      leaves_none_out(listed, :zone, index, zone.targets, examples)
+    })
+    and (every index, area in areas {
+      leaves_none_out(listed, :area, index, area.targets, examples)
+    })
+    and every at in 1..listed.size { listed[at - 1].comes_before(listed[at]) }
+}
+
+pub spec fn UnmatchedIn.is_from<Shared: Owned, Member: Owned>(
+  self,
+  name: Str,
+  targets: [Target<Shared, Member>],
+  examples: [Group<Shared, Member>],
+) -> Bool {
+  @name == name
+    and @target.index < targets.size
+    and @target.name == targets[@target.index].name
+    and is_unmatched(targets[@target.index], examples)
+}
+
+pub spec fn leaves_none_out<Shared: Owned, Member: Owned>(
+  listed: [UnmatchedIn],
+  level: Level,
+  index: Int,
+  targets: [Target<Shared, Member>],
+  examples: [Group<Shared, Member>],
+) -> Bool {
+  every at, target in targets {
+    if is_unmatched(target, examples) {
+      listed.any(each => each.level == level and each.index == index and each.target.index == at)
+    }
+  }
+}
+
+pub spec fn UnmatchedIn.comes_before(self, other: UnmatchedIn) -> Bool {
+  if @level != other.level { return @level == :zone }
+  @index < other.index or (@index == other.index and @target.index < other.target.index)
+}
+
+// Adding up the zones that an area covers is the same as going through all of the first `count`.
+proof fn counts_each_once<Shared: Owned, Member: Owned>(
+  zones: [FittedZone<Shared, Member>],
+  covered: [Size],
+  listed: [Int],
+  target: Target<Shared, Member>,
+  count: Size,
+) {
+  require are_places(covered, count)
+  require every zone in 0..count { covered.has(zone) == listed.has(zone) }
+  decreases count
+  claim covered.sum(zone => recount_zone(zones, zone, target))
+    == range_list(0, count).sum(index => {
+      if listed.has(index) { recount_zone(zones, index, target) } else { 0 }
+    })
+
+  if count == 0 { return }
+  if covered.last() is some(last) and last == count - 1 {
+    counts_each_once(zones, covered[..covered.size - 1], listed, target, count - 1)
+  } else {
+    counts_each_once(zones, covered, listed, target, count - 1)
+  }
 }
