@@ -259,7 +259,6 @@ fn targets_by_zone(margins: [Margin], zone_count: Size) -> List<List<Size>> {
 
     spec before = by_zone
     for at, zone in margin.zones {
-      invariant by_zone.size == zone_count
       invariant every each, targets in by_zone {
         targets == if margin.zones[..at].has(each) { before[each] + [target] } else { before[each] }
       }
@@ -512,13 +511,7 @@ proof fn can_leave(
     margins[target].amounts[leaving] <= count_across(copies, margins[target])
   } by {
     has_each_amount(copies[zone], margins[target], leaving)
-    has_each_zone(copies, margins[target], zone)
   }
-}
-
-proof fn has_each_zone(copies: [List<Size>], margin: Margin, zone: Size) {
-  require zone < copies.size and margin.zones.has(zone)
-  claim count_for(copies[zone], margin) <= count_across(copies, margin)
 }
 
 // A change in one zone changes a count once if the target lists that zone, and otherwise not at

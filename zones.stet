@@ -164,7 +164,6 @@ fn add_unmatched<Shared: Owned, Member: Owned>(
 
   found = find_unmatched(examples, targets)
   listed.append(found.map(target => UnmatchedIn { level, index, name, target }))
-  prove every at, target in found { listed[from + at].target == target }
 }
 
 // Returns the places of the zones that the area covers, each once and in order.
