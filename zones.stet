@@ -253,12 +253,10 @@ fn Area.measured_in(self, zones: [FittedZone<Shared, Member>]) -> FittedArea {
   claim is_true_area(result, self, zones)
 
   covered = @covered(zones.size)
-  gaps = @targets.map(target => target.gap_at(target.count_over(zones, covered)))
-  prove every target in @targets {
-    covered.sum(zone => recount_zone(zones, zone, target)) == recount_area(zones, @zones, target)
-  } by {
-    counts_each_once(zones, covered, @zones, target, zones.size)
-  }
+  gaps = @targets.map(target => {
+    proof counts_each_once(zones, covered, @zones, target, zones.size)
+    target.gap_at(target.count_over(zones, covered))
+  })
 
   FittedArea { name: @name, gaps }
 }
