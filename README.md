@@ -2,6 +2,7 @@
 Draws a population of whole households, or other groups, from a few examples, so that it approaches
 known totals for the groups and for their members. You supply the examples, the totals and the random
 numbers. You get back exactly as many groups as you asked for, and the gap that's left for each total.
+It can fit one place, or [a town of many zones](#a-town-of-zones) at once.
 
 Add it to a Stet program with `stet add PATH/TO/THIS/FOLDER local/synthpop`, and then:
 
@@ -64,6 +65,76 @@ rounds of rescaling and as many swaps as help.
 
 `measure(groups, targets)` returns the gaps for any groups, such as for totals that you held back.
 
+## A town of zones
+If your totals come at several levels, fit them together. A *zone* has a size and gets groups of its
+own. An *area* covers some zones, and its targets count over those zones together.
+
+```stet
+import random
+import local/synthpop { Area, Group, Target, Zone }
+
+type Tenure = owned | rented
+type Household = Group<Tenure, Int>
+
+fn is_rented(home: Household) -> Bool { home.shared == :rented }
+fn is_aged(age: Int, from: Int, to: Int) -> Bool { from <= age <= to }
+
+fn rented(total: Size) -> Target<Tenure, Int> {
+  Target { name: "rented homes", total, counts: :groups(is_rented) }
+}
+
+fn children(total: Size) -> Target<Tenure, Int> {
+  Target { name: "children", total, counts: :members(is_aged(_, 0, 17)) }
+}
+
+fn main() {
+  survey: List<Household> = [
+    Group { shared: :owned, members: [78] },
+    Group { shared: :owned, members: [41, 39, 9, 6] },
+    Group { shared: :rented, members: [24] },
+    Group { shared: :rented, members: [33, 3] },
+  ]
+
+  zones: List<Zone<Tenure, Int>> = [
+    Zone { name: "North", size: 10, targets: [rented(0)] },
+    Zone { name: "South", size: 10, targets: [rented(10), children(4)] },
+  ]
+
+  areas: List<Area<Tenure, Int>> = [Area { name: "Town", zones: [0, 1], targets: [children(16)] }]
+
+  var rng = random.new(2027)
+  town = synthpop.synthesize_town(survey, zones, areas, edit rng)
+
+  for zone in town.zones {
+    copies = List.filled_by(survey.size, at => zone.sources.count(source => source == at))
+    Console.print("{zone.name}: copies {copies}, gaps {zone.gaps.map(each => each.gap)}")
+  }
+
+  for area in town.areas { Console.print("{area.name}: gaps {area.gaps.map(each => each.gap)}") }
+}
+```
+```text
+North: copies [4, 6, 0, 0], gaps [0]
+South: copies [0, 0, 6, 4], gaps [0, 0]
+Town: gaps [0]
+```
+
+`synthesize_town(examples, zones, areas, edit rng, options)` returns a `Town`, in your order. Each of
+its `zones` has a `name`, and `groups`, `sources` and `gaps` as above. Each of its `areas` has a `name`
+and `gaps`. The limits in `options` are for the whole call.
+
+An area lists zones by their places in the list, from 0, and one that's listed twice counts once.
+Areas may nest or overlap, and needn't cover every zone. A zone may have size 0 and an area may cover
+nothing: their totals show their gaps, and don't affect the rest.
+
+It fails with the first of these that applies, and with nothing else:
+
+| `TownRefusal` | When | What it holds |
+|-|-|-|
+| `:unmatched(targets)` | A positive target matches no example | All of them, the zones' and then the areas'. Each has a `level`, which is `:zone` or `:area`, that one's `index` and `name`, and the `target`'s own index and name |
+| `:unknown_zone(area)` | An area lists a zone that doesn't exist | The first such area's `index` and `name`, and its first bad `zone` |
+| `:no_examples` | There are no examples, and some zone's size is above 0 | |
+
 ## How it fits
 1. **Rescale.** Each example has a weight, which is scaled toward each total in turn, round after
    round. If the totals can be met, this approaches the most even weights that meet them.
@@ -71,10 +142,19 @@ rounds of rescaling and as many swaps as help.
 3. **Swap.** A copy of one example is replaced by a copy of another for as long as that lowers the
    sum of gap² / total. It stops where no single swap helps, which may be short of a perfect fit.
 
+In a town, each zone has its own weights, and an area's total scales those of all its zones. A swap
+replaces one group within one zone, and the sum is over the targets of all zones and areas. The first
+swaps lean toward examples that the whole town has too few of, so that small errors don't add up.
+
 **Read the gaps.** Totals that conflict, or that the examples can't reach, aren't refused: you get a
-compromise. It may lean on a few extreme examples and leave others out, and `sources` shows if it does.
-The order of the targets affects which. Totals that can be met may still be missed if a few examples
-range from one member to thousands, since rescaling is then slow. Raise `max_rounds` for those.
+compromise. It goes by gap² / total, so a gap of 10 matters more in a total of 50 than in one of 5,000.
+**A total of 0 is weighed like a total of 1, and isn't a ban.** To rule a kind of group out, leave it
+out of the examples.
+
+A compromise may lean on a few extreme examples and leave others out, and `sources` shows if it does.
+The order of the targets affects which, or in a town the random numbers. Totals that can be met may
+still be missed if a few examples range from one member to thousands, since rescaling is then slow.
+Raise `max_rounds` for those.
 
 bench/main.stet times a made-up town with 35 targets. On one core:
 
@@ -86,14 +166,29 @@ bench/main.stet times a made-up town with 35 targets. On one core:
 
 The time for swaps grows with the square of the number of examples: 40,000 take about 50 s.
 
+It also times towns of zones, from 300 examples. Each zone has 7 totals for tenure and size, each
+district of 20 zones has 5 for income, and the town has 18 for age by sex.
+
+| Zones | Homes in each | Totals that agree | Totals each off by up to 5% |
+|-:|-:|-:|-:|
+| 200 | 50 | 0.7 s, no gap over 1 | 2.5 s |
+| 200 | 5,000 | 2 s, no gap over 1 | 3 s |
+| 2,000 | 50 | 12 s, no gap over 4 | 60 s |
+
+Time and memory grow at least as the zones times the examples, and the 2,000 zones take about 180 MB.
+When totals conflict, rescaling may use all of its rounds: `max_rounds: 1_000` cuts the 60 s to about 20.
+
 ## What's proved
 These hold for every call that ends without a panic:
-- The population has exactly the requested number of groups.
+- The population has exactly the requested number of groups, and so has each zone of a town.
 - Each group is identical to the example that `sources` names.
-- The call fails exactly in the two cases above. It then does no fitting, and uses none of your
-  random numbers.
-- The list of unmatched targets has all of them and no others, each once and in the targets' order.
+- A call fails exactly in the cases above, for the first that applies. It then does no fitting, and
+  uses none of your random numbers.
+- The list of unmatched targets has all of them and no others, each once and in order. An unknown zone
+  is the first bad number of the first area that has one.
 - Every reported count and gap equals a recount of the returned groups. The same goes for `measure`.
+  A zone's counts its own groups, and an area's counts those of just the zones that it lists, each once.
+- A town's zones and areas come back in your order, with their names.
 
 And these hold for every call:
 - The package's own code can only panic in the two ways that the next section lists. No index is
@@ -104,6 +199,7 @@ And these hold for every call:
 **Where the proofs stop.** They say nothing about how good the fit is: swaps that did nothing would
 satisfy them, which is why `stet prove -v` calls the claims of `improve` weak. The swaps' running gaps
 are proved to match the table of amounts that they're given, but filling in that table is only tested.
+So is which zones it lists for each target.
 
 The code is generic, and the prover checks it for one type at a time. Here those are Ints, the demo's
 and the benchmark's types, and those in proved.stet, which has tests that could overflow. The fitting
@@ -119,11 +215,14 @@ A call panics if one of these fails:
 It also panics if one of your own tests does, or if the population doesn't fit in memory.
 
 ## What's only tested
-- How close the fit is: on small cases with known answers, and on the town of 10,000.
+- How close the fit is: on small cases with known answers, on the town of 10,000, and on towns of 200
+  zones, which also have to take under 10 seconds.
 - That rounding is fair and moves each weight by less than one copy, that an example which is listed
   twice starts with twice the weight, and that the groups come in a random order.
 - That swaps never make the fit worse, and by default go on until no single swap would better it by
   more than a float's rounding error. Also how ties between swaps are settled.
-- That an example's place in the list makes no difference to its chances.
+- That neither an example's place in the list nor a zone's makes a difference to its chances.
+- That a total with no groups to count doesn't spoil the others' fit.
+- That a seed gives `synthesize` the same population as before there were zones.
 - That `max_rounds` and `max_swaps` limit the work, and that swaps stay quick when only a few
   examples can make them.
