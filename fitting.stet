@@ -115,6 +115,7 @@ fn regions_for(
     by_zones.get_or_insert([zone], []).push(goal_for(everyone))
   }
 
+  // Areas come before single zones, or they'd upset the sizes again.
   var regions = by_zones.map((zones, goals) => Region { zones, goals })
   regions.sort_by(region => -region.zones.size)
   regions
