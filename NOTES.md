@@ -1,7 +1,11 @@
 # Notes
 
 ## Open questions
-None.
+- Should a positive target be refused if only examples of weight 0 match it? The ticket doesn't say.
+  For now it's `:unmatched`, since a withdrawn record can't help to meet it, and rule 3 is there to
+  warn of that. The other choice is to fit the rest, and show the whole total as a gap.
+- What if every weight is 0? Rules 1 and 7 can't both be kept for a size above 0, so for now it's the
+  same as giving no examples.
 
 ## Rules that must always hold
 1. I get exactly as many groups as I asked for, in every zone.
@@ -11,14 +15,21 @@ None.
    groups, and an area's counts the groups in just the zones that it covers, each zone once.
 5. The population comes close to my totals when the examples allow it, and swaps never make it worse.
 6. The same input and random numbers give me the same population.
+7. An example whose weight is 0 never appears in my population, in any zone.
+8. With no targets, each example gets its weight's share of the size, rounded up or down, and on
+   average exactly that share.
 
 ## Other rules
-- All examples start with the same weight, in every zone. One that's listed twice starts with twice
-  as much.
+- Every zone starts from the proportions of my weights, or from equal weights if I give none. An
+  example that's listed twice starts with the sum of its two. Weights are no part of the misfit.
+- A weight of 0, or of -0, is the same as leaving the example out, but the others keep their places.
+- Bad weights are refused ahead of all else: first a count that isn't the examples', even of an empty
+  list, and then the first weight that's negative, infinite or not a number.
 - Of swaps that fit equally well, the one that's made adds the example that's furthest below its
   rescaled weight in that zone, and of those a random one. An example's place in the list gives it no
   advantage.
-- If a zone's rescaled weights are within 0.0001 of whole numbers in all, it gets those numbers.
+- If a zone's rescaled weights are within 0.0001 of whole numbers in all, it gets those numbers. A zone
+  that no target counts is left to chance even then, for rule 8.
 - A town's rescaling stops early once 50 rounds have moved no zone's weights by 0.001 in all.
 - With several zones, swaps at first lean toward the examples that the whole town has too few of, by
   their rescaled weights. Each still lowers the misfit, and the last look at nothing else.
@@ -26,8 +37,8 @@ None.
 - A group may have no members, a size may be 0, and targets, zones and areas may share a name.
 - A town may have no zones or no areas, and an area may cover nothing. A total with no groups to
   count shows its gap, and doesn't spoil the others' fit.
-- A town is refused for the first of these that applies: unmatched positive targets, an area that
-  lists a zone that doesn't exist, and having no examples for a zone whose size is above 0.
+- A town is refused for the first of these that applies: bad weights, unmatched positive targets, an
+  area that lists a zone that doesn't exist, and having no examples for a zone whose size is above 0.
 - A refused call uses none of the random numbers.
 - With no examples and a positive target, the refusal is `:unmatched`, even if the size is 0. So it
   is for an unmatched target of an empty zone, or of an area that covers nothing.
