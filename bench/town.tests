@@ -77,6 +77,22 @@ test "a seed gives the population that it always has" {
   expect rng.below(1_000_000) == 359_075
 }
 
+// These were recorded before there were starting weights. No target counts the last three zones.
+test "a seed gives the town that it always has" {
+  var rng = random.new(1)
+  examples = survey(60, edit rng)
+  var totals = plan(examples, 6, 50, edit rng)
+  for size in [0, 7, 120] { totals.zones.push(Zone { name: "outskirts", size }) }
+
+  agreed = synthpop.synthesize_town(examples, totals.zones, totals.areas, edit rng)
+  totals.blur(edit rng)
+  blurred = synthpop.synthesize_town(examples, totals.zones, totals.areas, edit rng)
+
+  sums = [agreed, blurred].map(town => checksum(town.zones.flat_map(each => each.sources)))
+  expect sums == [358_205_125, 121_307_082]
+  expect rng.below(1_000_000) == 667_583
+}
+
 fn checksum(sources: [Size]) -> Int {
   var sum = 0
   for source in sources { sum = (sum * 1_009 + source) % 1_000_000_007 }
