@@ -22,6 +22,7 @@
 ## Other rules
 - Every zone starts from the proportions of my weights, or from equal weights if I give none. An
   example that's listed twice starts with the sum of its two. Weights are no part of the misfit.
+- A positive weight that's under 1e-180 of the heaviest counts as that much, to stay in a float's range.
 - A weight of 0, or of -0, is the same as leaving the example out, but the others keep their places.
 - Bad weights are refused ahead of all else: first a count that isn't the examples', even of an empty
   list, and then the first weight that's negative, infinite or not a number.

@@ -3,8 +3,8 @@
 // This is iterative proportional fitting, extended to members: if a total needs more children, a
 // household with one child is scaled by some factor, and one with three by that factor cubed.
 // Scaling both alike, as iterative proportional updating does, can never change their ratio, and so
-// misses totals that could be met. When all of the totals can be met, the weights approach the most
-// even ones that meet them (those of maximum entropy).
+// misses totals that could be met. When all of the totals can be met, the weights approach the
+// ones that meet them and are nearest to where they started (those of least relative entropy).
 
 import random
 import ./margins { Margin }
@@ -13,8 +13,12 @@ import ./margins { Margin }
 const close_enough = 0.001
 
 // Totals that conflict can shrink a weight on every round. Stopping here, far below one copy, keeps
-// every count above zero, and every factor within a float's range.
+// every count above zero, and every factor within a float's range. Each example stops at this times
+// its proportion, so if totals of zero rule them all out, they come back in those proportions.
 const least_weight = 1e-100
+
+// A smaller proportion counts as this, or the factor that lifts it from its floor could overflow.
+const least_proportion = 1e-180
 
 // A town's rounds cost far more than one place's, and if its totals conflict, no gap ever closes.
 // So they stop once this many rounds have left every zone's weights close enough to where they
@@ -29,51 +33,54 @@ type Goal { total: F64, bands: List<Band> }
 // The goals that count just these zones.
 type Region { zones: List<Size>, goals: List<Goal> }
 
-// Returns positive weights that add up to `size`.
-pub fn fit_weights(
-  margins: [Margin],
-  example_count: Size,
-  size: Size,
-  max_rounds: Size,
-) -> List<F64> {
-  require example_count > 0 and size > 0
-  proved require every margin in margins { margin.amounts.size == example_count }
-  claim result.size == example_count
+// Returns positive weights that add up to `size`. `start` has a positive, finite weight for each
+// example, and only their proportions matter.
+pub fn fit_weights(margins: [Margin], start: [F64], size: Size, max_rounds: Size) -> List<F64> {
+  require start.size > 0 and size > 0
+  proved require every margin in margins { margin.amounts.size == start.size }
+  claim result.size == start.size
   claim never panics
   claim terminates
 
   // The size comes last, since it has to be met even if the targets can't be.
   var goals = margins.map(goal_for)
-  goals.push(goal_for(Margin { total: size, amounts: List.filled(example_count, 1) }))
+  goals.push(goal_for(Margin { total: size, amounts: List.filled(start.size, 1) }))
 
-  var weights = List.filled(example_count, F64(size) / F64(example_count))
+  proportions = proportions_of(start)
+  floors = proportions.map(proportion => least_weight * proportion)
+  var weights = shares_of(size, proportions)
   for _ in 0..max_rounds {
     var widest_gap = 0.0
-    for goal in goals { widest_gap = max(widest_gap, goal.rescale(edit weights)) }
+    for goal in goals {
+      widest_gap = max(widest_gap, goal.rescale(edit weights, floors))
+    }
+
     if widest_gap < close_enough { break }
   }
 
   weights
 }
 
-// Returns each zone's weights, which add up to its size.
+// Returns each zone's weights, which add up to its size. Every zone has the same `start`.
 pub fn fit_zone_weights(
   margins: [Margin],
-  example_count: Size,
+  start: [F64],
   sizes: [Size],
   max_rounds: Size,
   edit rng: random.Rng,
 ) -> List<List<F64>> {
-  proved require every margin in margins { margin.is_for(sizes.size, example_count) }
-  claim result.size == sizes.size and has_columns(result, example_count)
+  proved require every margin in margins { margin.is_for(sizes.size, start.size) }
+  claim result.size == sizes.size and has_columns(result, start.size)
   claim never panics
   claim terminates
 
-  regions = regions_for(margins, example_count, sizes, edit rng)
-  var weights = sizes.map(size => List.filled(example_count, F64(size) / F64(example_count)))
+  regions = regions_for(margins, start.size, sizes, edit rng)
+  proportions = proportions_of(start)
+  floors = proportions.map(proportion => least_weight * proportion)
+  var weights = sizes.map(size => shares_of(size, proportions))
   var last_seen = copy weights
   for round in 1..=max_rounds {
-    for region in regions { region.rescale(edit weights, example_count) }
+    for region in regions { region.rescale(edit weights, floors) }
     if round % rounds_per_look == 0 {
       if widest_move(weights, last_seen) < close_enough { break }
       last_seen = copy weights
@@ -81,6 +88,21 @@ pub fn fit_zone_weights(
   }
 
   weights
+}
+
+// Returns each weight as a fraction of the heaviest. Unlike the weights, these can always be added.
+fn proportions_of(start: [F64]) -> List<F64> {
+  claim result.size == start.size
+
+  heaviest = start.max_by(weight => weight) else return []
+  start.map(weight => max(weight / heaviest, least_proportion))
+}
+
+fn shares_of(size: Size, proportions: [F64]) -> List<F64> {
+  claim result.size == proportions.size
+
+  whole = proportions.sum(proportion => proportion)
+  proportions.map(proportion => F64(size) * proportion / whole)
 }
 
 // Groups the totals by the zones that they count, in the order that they're rescaled.
@@ -136,27 +158,30 @@ fn shortfall_if_full(margin: Margin, size: i128) -> Margin {
 
 // Moves the weights of the region's zones toward each of its totals. A total scales an example
 // alike in all of them, so it's enough to rescale their sums, and then share those out as before.
-fn Region.rescale(self, edit weights: [List<F64>], example_count: Size) {
-  proved require @is_within(weights.size, example_count) and has_columns(weights, example_count)
-  claim has_columns(weights, example_count)
+fn Region.rescale(self, edit weights: [List<F64>], floors: [F64]) {
+  proved require @is_within(weights.size, floors.size)
+  proved require has_columns(weights, floors.size)
+  claim has_columns(weights, floors.size)
 
   if @zones is [zone] {
-    for goal in @goals { _ = goal.rescale(edit weights[zone]) }
+    for goal in @goals { _ = goal.rescale(edit weights[zone], floors) }
     return
   }
 
-  var sums = List.filled(example_count, 0.0)
+  var sums = List.filled(floors.size, 0.0)
   for zone in @zones {
     for example, weight in weights[zone] { sums[example] += weight }
   }
 
   var rescaled = copy sums
-  for goal in @goals { _ = goal.rescale(edit rescaled) }
+  for goal in @goals { _ = goal.rescale(edit rescaled, floors) }
 
-  factors = List.filled_by(example_count, example => rescaled[example] / sums[example])
+  factors = List.filled_by(sums.size, example => rescaled[example] / sums[example])
   for zone in @zones {
     edit row = weights[zone]
-    for example, factor in factors { row[example] = max(row[example] * factor, least_weight) }
+    for example, factor in factors {
+      row[example] = at_least(floors[example], row[example] * factor)
+    }
   }
 }
 
@@ -203,19 +228,24 @@ fn goal_for(margin: Margin) -> Goal {
 }
 
 // Moves the weights toward this total, and returns how far from it they were.
-fn Goal.rescale(self, edit weights: [F64]) -> F64 {
-  proved require @is_within(weights.size)
+fn Goal.rescale(self, edit weights: [F64], floors: [F64]) -> F64 {
+  proved require @is_within(weights.size) and floors.size == weights.size
 
   parts = @bands.map(band => band.amount * band.examples.sum(example => weights[example]))
   step = @step(parts)
   for band in @bands {
     factor = (step * band.amount).exp()
     for example in band.examples {
-      weights[example] = max(weights[example] * factor, least_weight)
+      weights[example] = at_least(floors[example], weights[example] * factor)
     }
   }
 
   (parts.sum(part => part) - @total).abs()
+}
+
+// This is in the innermost loops, where `max` is slower because of its rules for NaN and -0.
+fn at_least(floor: F64, weight: F64) -> F64 {
+  if weight < floor { floor } else { weight }
 }
 
 // Returns the logarithm of the factor for an amount of 1, given each band's part of the count. It's

@@ -96,7 +96,8 @@ pub fn synthesize<Shared: Owned + Copy, Member: Owned + Copy>(
   if not unmatched.is_empty() { fail :unmatched(unmatched) }
   if examples.is_empty() and size > 0 { fail :no_examples }
 
-  sources = draw(margins_for(targets, examples, [0]), examples.size, size, edit rng, options)
+  start = List.filled(examples.size, 1.0)
+  sources = draw(margins_for(targets, examples, [0]), start, size, edit rng, options)
   groups = sources.map(source => examples[source])
   gaps = measure(groups, targets)
   Population { groups, sources, gaps }
@@ -134,24 +135,24 @@ fn margins_for<Shared: Owned, Member: Owned>(
   })
 }
 
-// Chooses the example that each group of the population is a copy of.
+// Chooses the example that each group of the population is a copy of, given their starting weights.
 fn draw(
   margins: [Margin],
-  example_count: Size,
+  start: [F64],
   size: Size,
   edit rng: random.Rng,
   options: Options,
 ) -> List<Size> {
-  require example_count > 0 or size == 0
-  proved require every margin in margins { margin.is_for(1, example_count) }
-  claim result.size == size and every source in result { source < example_count }
+  require start.size > 0 or size == 0
+  proved require every margin in margins { margin.is_for(1, start.size) }
+  claim result.size == size and every source in result { source < start.size }
   claim never panics except [rounding.unusable_weights, too_many_members]
   claim terminates
 
   if size == 0 { return [] }
-  weights = fitting.fit_weights(margins, example_count, size, options.max_rounds)
+  weights = fitting.fit_weights(margins, start, size, options.max_rounds)
   var copies: List<List<Size>> = [rounding.round_to_copies(weights, size, edit rng)]
-  swapping.improve(edit copies, margins, [weights], example_count, options.max_swaps, edit rng)
+  swapping.improve(edit copies, margins, [weights], start.size, options.max_swaps, edit rng)
   shuffled_sources(copies[0], edit rng)
 }
 

@@ -96,7 +96,8 @@ pub fn synthesize_town<Shared: Owned + Copy, Member: Owned + Copy>(
   check_town(examples, zones, areas)
 
   margins = town_margins(examples, zones, areas)
-  sources = draw_town(margins, examples.size, zones.map(zone => zone.size), edit rng, options)
+  start = List.filled(examples.size, 1.0)
+  sources = draw_town(margins, start, zones.map(zone => zone.size), edit rng, options)
   fitted = List.filled_by(zones.size, index => zones[index].filled_with(sources[index], examples))
   reports = areas.map(area => area.measured_in(fitted))
   Town { zones: fitted, areas: reports }
@@ -195,38 +196,38 @@ fn town_margins<Shared: Owned, Member: Owned>(
   margins
 }
 
-// Chooses the example that each group of each zone is a copy of.
+// Chooses the example that each group of each zone is a copy of, given their starting weights.
 fn draw_town(
   margins: [Margin],
-  example_count: Size,
+  start: [F64],
   sizes: [Size],
   edit rng: random.Rng,
   options: Options,
 ) -> List<List<Size>> {
-  proved require every margin in margins { margin.is_for(sizes.size, example_count) }
+  proved require every margin in margins { margin.is_for(sizes.size, start.size) }
   claim result.size == sizes.size and every zone, sources in result {
-    sources.size == sizes[zone] and every source in sources { source < example_count }
+    sources.size == sizes[zone] and every source in sources { source < start.size }
   }
 
   claim never panics except [rounding.unusable_weights, too_many_members]
   claim terminates
 
-  weights = fitting.fit_zone_weights(margins, example_count, sizes, options.max_rounds, edit rng)
+  weights = fitting.fit_zone_weights(margins, start, sizes, options.max_rounds, edit rng)
   var copies = List<List<Size>>()
   for zone, size in sizes {
     invariant copies.size == zone
-    invariant every at, row in copies { row.size == example_count and row.sum() == sizes[at] }
+    invariant every at, row in copies { row.size == start.size and row.sum() == sizes[at] }
 
     copies.push(rounding.round_zone(weights[zone], size, edit rng))
   }
 
-  swapping.improve(edit copies, margins, weights, example_count, options.max_swaps, edit rng)
-  prove every zone, row in copies { row.size == example_count and row.sum() == sizes[zone] }
+  swapping.improve(edit copies, margins, weights, start.size, options.max_swaps, edit rng)
+  prove every zone, row in copies { row.size == start.size and row.sum() == sizes[zone] }
 
   var sources = List<List<Size>>()
   for zone, row in copies {
     invariant sources.size == zone and every at, drawn in sources {
-      drawn.size == sizes[at] and every source in drawn { source < example_count }
+      drawn.size == sizes[at] and every source in drawn { source < start.size }
     }
 
     sources.push(shuffled_sources(row, edit rng))
