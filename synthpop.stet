@@ -3,7 +3,7 @@
 
 pub module
 
-part zones
+part weights, zones
 
 // This covers the modules that it imports too. `draw` names the two panics that are left.
 must only panic explicitly
@@ -92,11 +92,24 @@ pub fn synthesize<Shared: Owned + Copy, Member: Owned + Copy>(
   claim never uses fitting.fit_weights except [draw]
   claim if fails { identical(rng, old rng) }
 
+  synthesize_from(examples, List.filled(examples.size, 1.0), targets, size, edit rng, options)
+}
+
+// `start` has a positive, finite weight for each example.
+fn synthesize_from<Shared: Owned + Copy, Member: Owned + Copy>(
+  examples: [Group<Shared, Member>],
+  start: [F64],
+  targets: [Target<Shared, Member>],
+  size: Size,
+  edit rng: random.Rng,
+  options: Options,
+) -> Population<Shared, Member> fails Refusal {
+  proved require start.size == examples.size
+
   unmatched = find_unmatched(examples, targets)
   if not unmatched.is_empty() { fail :unmatched(unmatched) }
   if examples.is_empty() and size > 0 { fail :no_examples }
 
-  start = List.filled(examples.size, 1.0)
   sources = draw(margins_for(targets, examples, [0]), start, size, edit rng, options)
   groups = sources.map(source => examples[source])
   gaps = measure(groups, targets)

@@ -1,0 +1,162 @@
+import random
+
+type Tenure = owned | rented
+type Household = Group<Tenure, Int>  // A member is just an age.
+type Total = Target<Tenure, Int>
+
+// These are the README's A, B, C and D.
+fn survey() -> List<Household> {
+  [
+    Group { shared: :owned, members: [78] },
+    Group { shared: :owned, members: [41, 39, 9, 6] },
+    Group { shared: :rented, members: [24] },
+    Group { shared: :rented, members: [33, 3] },
+  ]
+}
+
+fn is_rented(home: Household) -> Bool { home.shared == :rented }
+fn is_aged(age: Int, from: Int, to: Int) -> Bool { from <= age <= to }
+
+fn rented(total: Size) -> Total { Target { name: "rented", total, counts: :groups(is_rented) } }
+
+fn children(total: Size) -> Total {
+  Target { name: "children", total, counts: :members(is_aged(_, 0, 17)) }
+}
+
+// No example matches this.
+fn very_old(total: Size) -> Total {
+  Target { name: "aged 90 or more", total, counts: :members(is_aged(_, 90, 200)) }
+}
+
+fn run(weights: [F64], targets: [Total], size: Size, seed: Int = 1) -> Population<Tenure, Int> {
+  var rng = random.new(seed)
+  synthesize_weighted(survey(), weights, targets, size, edit rng)
+}
+
+// Returns how many copies there are of A, B, C and D.
+fn mix(sources: [Size]) -> List<Int> {
+  List.filled_by(4, at => sources.count(source => source == at))
+}
+
+fn expect_within(slack: Int, sources: [Size], expected: [Int]) {
+  for at, count in mix(sources) { expect (count - expected[at]).abs() <= slack }
+}
+
+test "with no targets, the copies are in the weights' proportions, whatever their unit" {
+  unit = each(1.0, 0.25, 37.4, F64.from_bits(1), F64.max_value() / 4.0)
+  weights = [1.0, 2.0, 3.0, 4.0].map(weight => weight * unit)
+  for seed in 0..20 {
+    expect mix(run(weights, [], 1_000, seed).sources) == [100, 200, 300, 400]
+  }
+}
+
+test "the weights settle what a total leaves open" {
+  for seed in 0..100 {
+    place = run([1.0, 3.0, 1.0, 4.0], [rented(500)], 1_000, seed)
+    expect place.gaps[0].gap == 0
+    expect_within(1, place.sources, [125, 375, 100, 400])
+  }
+}
+
+test "the totals come first, however far the weights are from them" {
+  for seed in 0..50 {
+    place = run([1_000.0, 1.0, 1.0, 1.0], [rented(3_800), children(5_200)], 10_000, seed)
+    expect place.gaps.map(each => each.gap) == [0, 0]
+    expect_within(3, place.sources, [5_359, 841, 281, 3_519])
+  }
+}
+
+test "a withdrawn example isn't swapped in, even to close a gap" {
+  place = run([1.0, each(0.0, -0.0), 1.0, 1.0], [children(16)], 10, seed: each(0..20))
+  expect place.sources == List.filled(10, 3) and place.groups == List.filled(10, survey()[3])
+  expect place.gaps == [Gap { name: "children", total: 16, count: 10, gap: -6 }]
+}
+
+test "the least weight above 0 isn't a withdrawal" {
+  heavy = F64.max_value()
+  expect run([heavy, F64.from_bits(1), heavy, heavy], [children(16)], 10).gaps[0].gap == 0
+}
+
+test "a single home is drawn by its weight" {
+  counts = mix(List.filled_by(4_000, seed => run([1.0, 0.0, 1.0, 2.0], [], 1, seed).sources[0]))
+
+  // The standard error is at most 32.
+  expect counts[1] == 0 and 1_880 < counts[3] < 2_120
+  expect 900 < counts[0] < 1_100 and 900 < counts[2] < 1_100
+}
+
+// This also expects that the refusal uses no random number.
+fn expect_refused(examples: [Household], weights: [F64], expected: WeightRefusal) {
+  targets = [very_old(each(0, 2))]
+  size = each(0, 10)
+  var rng = random.new(1), untouched = random.new(1)
+  expect synthesize_weighted(examples, weights, targets, size, edit rng) fails WeightRefusal(given)
+    and given == expected
+
+  expect rng.next() == untouched.next()
+}
+
+test "the wrong number of weights is refused first, with both counts" {
+  for (weights, examples) in [(3, 4), (5, 4), (0, 4), (1, 0)] {
+    expected = WeightRefusal.wrong_count(WeightCount { weights, examples })
+    expect_refused(survey()[..examples], [1.0, 2.0, 3.0, 4.0, -5.0][..weights], expected)
+  }
+}
+
+test "the first weight that's negative, infinite or not a number is refused" {
+  bad = each(-2.0, -F64.from_bits(1), F64.infinity(), -F64.infinity(), F64.nan())
+  expect_refused(survey(), [1.0, bad, 1.0, F64.infinity()], :bad_weight(1))
+}
+
+test "a refusal of weights says what's wrong" {
+  expect "{WeightRefusal.wrong_count(WeightCount { weights: 3, examples: 4 })}"
+    == "3 weights for 4 examples"
+  expect "{WeightRefusal.bad_weight(1)}"
+    == "the weight at place 1 is negative, infinite or not a number"
+}
+
+test "a positive target that only withdrawn examples match is unmatched" {
+  weights = [1.0, 0.0, 1.0, 0.0]
+  expect run(weights, [rented(3), children(2)], 10) fails Refusal.unmatched([
+    Unmatched { index: 1, name: "children" },
+  ])
+  expect mix(run(weights, [rented(3), children(0)], 10).sources) == [7, 0, 3, 0]
+}
+
+test "with every example withdrawn, only an empty population can be made" {
+  expect run([0.0; 4], [], 0).groups.is_empty()
+  expect run([0.0; 4], [], 1) fails Refusal.no_examples
+}
+
+type Dozens = Int where 0 <= it <= 60
+
+test "with no targets, each example gets its share, rounded up or down" (
+  parts: [u16; 4],
+  size: u8,
+  seed: u8,
+) {
+  whole = parts.sum(part => Int(part))
+  if whole == 0 { return }
+
+  weights = parts.map(part => F64(part) / 10.0)
+  for at, count in mix(run(weights, [], size, seed).sources) {
+    expect (count * whole - Int(parts[at]) * size).abs() < whole
+  }
+}
+
+test "equal weights are the same as none, and a weight of 0 is the same as no example" (
+  totals: [Dozens; 2],
+  size: Dozens,
+  seed: u8,
+) {
+  withdrawn = each(0..4)
+  var weights = [37.4; 4], others = survey(), rng = random.new(seed)
+  weights[withdrawn] = 0.0
+  _ = others.remove(withdrawn)
+
+  targets = [rented(totals[0]), children(totals[1])]
+  place = run(weights, targets, size, seed)
+  plain = synthesize(others, targets, size, edit rng)
+  expect place.groups == plain.groups and place.gaps == plain.gaps
+  expect place.groups == place.sources.map(source => survey()[source])
+}
