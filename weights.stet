@@ -41,6 +41,23 @@ pub fn synthesize_weighted<Shared: Owned + Copy, Member: Owned + Copy>(
   population
 }
 
+// This is `synthesize_town`, with the same starting weights in every zone.
+pub fn synthesize_town_weighted<Shared: Owned + Copy, Member: Owned + Copy>(
+  examples: [Group<Shared, Member>],
+  weights: [F64],
+  zones: [Zone<Shared, Member>],
+  areas: [Area<Shared, Member>],
+  edit rng: random.Rng,
+  options: Options = Options {},
+) -> Town<Shared, Member> fails WeightRefusal | TownRefusal uses nothing {
+  places = places_to_keep(weights, examples.size)
+  kept = places.map(place => examples[place])
+  start = places.map(place => weights[place])
+  var town = synthesize_town_from(kept, start, zones, areas, edit rng, options)
+  for edit zone in town.zones { zone.sources = zone.sources.map(source => places[source]) }
+  town
+}
+
 // Checks the weights, and returns the places of those above 0.
 fn places_to_keep(weights: [F64], example_count: Size) -> List<Size> fails WeightRefusal {
   if weights.size != example_count {

@@ -33,6 +33,24 @@ fn run(weights: [F64], targets: [Total], size: Size, seed: Int = 1) -> Populatio
   synthesize_weighted(survey(), weights, targets, size, edit rng)
 }
 
+fn zone(size: Size, take targets: List<Total> = []) -> Zone<Tenure, Int> {
+  Zone { name: "Zone", size, targets }
+}
+
+fn area(take zones: List<Int>, take targets: List<Total> = []) -> Area<Tenure, Int> {
+  Area { name: "Area", zones, targets }
+}
+
+fn run_town(
+  weights: [F64],
+  zones: [Zone<Tenure, Int>],
+  areas: [Area<Tenure, Int>] = [],
+  seed: Int = 1,
+) -> Town<Tenure, Int> {
+  var rng = random.new(seed)
+  synthesize_town_weighted(survey(), weights, zones, areas, edit rng)
+}
+
 // Returns how many copies there are of A, B, C and D.
 fn mix(sources: [Size]) -> List<Int> {
   List.filled_by(4, at => sources.count(source => source == at))
@@ -85,13 +103,19 @@ test "a single home is drawn by its weight" {
   expect 900 < counts[0] < 1_100 and 900 < counts[2] < 1_100
 }
 
-// This also expects that the refusal uses no random number.
+// This expects it of one place and of a town, and that neither uses a random number.
 fn expect_refused(examples: [Household], weights: [F64], expected: WeightRefusal) {
   targets = [very_old(each(0, 2))]
   size = each(0, 10)
   var rng = random.new(1), untouched = random.new(1)
   expect synthesize_weighted(examples, weights, targets, size, edit rng) fails WeightRefusal(given)
     and given == expected
+
+  zones = [zone(size, targets)]
+  areas = [area([0, each(0, 7)])]
+  expect synthesize_town_weighted(examples, weights, zones, areas, edit rng) fails WeightRefusal(
+    also
+  ) and also == expected
 
   expect rng.next() == untouched.next()
 }
@@ -139,8 +163,9 @@ test "with no targets, each example gets its share, rounded up or down" (
   if whole == 0 { return }
 
   weights = parts.map(part => F64(part) / 10.0)
-  for at, count in mix(run(weights, [], size, seed).sources) {
-    expect (count * whole - Int(parts[at]) * size).abs() < whole
+  town = run_town(weights, [zone(size), zone(size)], seed: seed)
+  for sources in [run(weights, [], size, seed).sources] + town.zones.map(each => each.sources) {
+    for at, count in mix(sources) { expect (count * whole - Int(parts[at]) * size).abs() < whole }
   }
 }
 
@@ -159,4 +184,56 @@ test "equal weights are the same as none, and a weight of 0 is the same as no ex
   plain = synthesize(others, targets, size, edit rng)
   expect place.groups == plain.groups and place.gaps == plain.gaps
   expect place.groups == place.sources.map(source => survey()[source])
+}
+
+test "every zone starts from the weights" {
+  zones = [zone(100, [rented(0)]), zone(200)]
+  for seed in 0..100 {
+    town = run_town([3.0, 1.0, 1.0, 4.0], zones, [area([0, 1], [rented(100)])], seed)
+    expect town.zones[0].gaps[0].gap == 0 and town.areas[0].gaps[0].gap == 0
+    expect_within(1, town.zones[0].sources, [75, 25, 0, 0])
+    expect_within(1, town.zones[1].sources, [75, 25, 20, 80])
+  }
+}
+
+test "a withdrawn example isn't swapped into any zone" {
+  zones = [zone(10, [children(16)]), zone(5)]
+  town = run_town([1.0, 0.0, 1.0, 1.0], zones, [area([0, 1], [children(30)])], each(0..20))
+  expect town.zones.map(each => mix(each.sources)) == [[0, 0, 0, 10], [0, 0, 0, 5]]
+}
+
+test "a town is refused as though its withdrawn examples weren't there" {
+  target = Unmatched { index: 1, name: "children" }
+  expect run_town(
+    [1.0, 0.0, 1.0, 0.0],
+    [zone(5)],
+    [area([7], [rented(3), children(2)])],
+  ) fails TownRefusal.unmatched([
+    UnmatchedIn { level: :area, index: 0, name: "Area", target: named },
+  ]) and named == target
+
+  expect run_town([0.0; 4], [zone(1)], [area([7])]) fails TownRefusal.unknown_zone(_)
+  expect run_town([0.0; 4], [zone(0), zone(1)]) fails TownRefusal.no_examples
+  expect run_town([0.0; 4], [zone(0)]).zones[0].groups.is_empty()
+}
+
+test "in a town too, equal weights are the same as none, and 0 is the same as no example" (
+  totals: [Dozens; 3],
+  sizes: [Dozens; 2],
+  seed: u8,
+) {
+  withdrawn = each(0..4)
+  var weights = [37.4; 4], others = survey(), rng = random.new(seed)
+  weights[withdrawn] = 0.0
+  _ = others.remove(withdrawn)
+
+  zones = [zone(sizes[0], [rented(totals[0]), children(totals[1])]), zone(sizes[1])]
+  areas = [area([0, 1], [children(totals[2])])]
+  town = run_town(weights, zones, areas, seed)
+  plain = synthesize_town(others, zones, areas, edit rng)
+  expect town.areas == plain.areas
+  for index, each in town.zones {
+    expect each.groups == plain.zones[index].groups and each.gaps == plain.zones[index].gaps
+    expect each.groups == each.sources.map(source => survey()[source])
+  }
 }

@@ -93,10 +93,23 @@ pub fn synthesize_town<Shared: Owned + Copy, Member: Owned + Copy>(
   claim never uses fitting.fit_zone_weights except [draw_town]
   claim if fails { identical(rng, old rng) }
 
+  synthesize_town_from(examples, List.filled(examples.size, 1.0), zones, areas, edit rng, options)
+}
+
+// `start` has a positive, finite weight for each example.
+fn synthesize_town_from<Shared: Owned + Copy, Member: Owned + Copy>(
+  examples: [Group<Shared, Member>],
+  start: [F64],
+  zones: [Zone<Shared, Member>],
+  areas: [Area<Shared, Member>],
+  edit rng: random.Rng,
+  options: Options,
+) -> Town<Shared, Member> fails TownRefusal {
+  proved require start.size == examples.size
+
   check_town(examples, zones, areas)
 
   margins = town_margins(examples, zones, areas)
-  start = List.filled(examples.size, 1.0)
   sources = draw_town(margins, start, zones.map(zone => zone.size), edit rng, options)
   fitted = List.filled_by(zones.size, index => zones[index].filled_with(sources[index], examples))
   reports = areas.map(area => area.measured_in(fitted))
