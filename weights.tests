@@ -237,3 +237,13 @@ test "in a town too, equal weights are the same as none, and 0 is the same as no
     expect each.groups == each.sources.map(source => survey()[source])
   }
 }
+
+test "with no targets, a very light example still gets its share of many small zones" {
+  lots = List.filled(10_000, zone(1))
+  lucky = List.filled_by(40, seed => {
+    run_town([24_999.0, 1.0, 0.0, 0.0], lots, seed: seed).zones.count(each => each.sources[0] == 1)
+  })
+
+  // Its share of these 400,000 homes is 16, and the standard error is 4.
+  expect 4 < lucky.sum() < 28
+}

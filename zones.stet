@@ -226,12 +226,13 @@ fn draw_town(
   claim terminates
 
   weights = fitting.fit_zone_weights(margins, start, sizes, options.max_rounds, edit rng)
+  counted = Set.of(margins.flat_map(margin => margin.zones))
   var copies = List<List<Size>>()
   for zone, size in sizes {
     invariant copies.size == zone
     invariant every at, row in copies { row.size == start.size and row.sum() == sizes[at] }
 
-    copies.push(rounding.round_zone(weights[zone], size, edit rng))
+    copies.push(rounding.round_zone(weights[zone], size, counted.has(zone), edit rng))
   }
 
   swapping.improve(edit copies, margins, weights, start.size, options.max_swaps, edit rng)
