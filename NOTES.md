@@ -31,7 +31,8 @@
   advantage.
 - If a zone's rescaled weights are within 0.0001 of whole numbers in all, it gets those numbers. A zone
   that no target counts is left to chance even then, for rule 8.
-- A town's rescaling stops early once 50 rounds have moved no zone's weights by 0.001 in all.
+- A town's rescaling stops early once 50 rounds have moved no zone's weights by 0.001 in all. The
+  move of an example that starts light counts for more, so that it has time to grow.
 - With several zones, swaps at first lean toward the examples that the whole town has too few of, by
   their rescaled weights. Each still lowers the misfit, and the last look at nothing else.
 - Zones that the totals can't tell apart get the same mix on average, wherever they are in the list.

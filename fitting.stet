@@ -82,7 +82,7 @@ pub fn fit_zone_weights(
   for round in 1..=max_rounds {
     for region in regions { region.rescale(edit weights, floors) }
     if round % rounds_per_look == 0 {
-      if widest_move(weights, last_seen) < close_enough { break }
+      if widest_move(weights, last_seen, proportions) < close_enough { break }
       last_seen = copy weights
     }
   }
@@ -185,15 +185,20 @@ fn Region.rescale(self, edit weights: [List<F64>], floors: [F64]) {
   }
 }
 
-// Adds up how far each zone's weights have moved, and returns the most.
-fn widest_move(weights: [List<F64>], before: [List<F64>]) -> F64 {
+// Adds up how far each zone's weights have moved, and returns the most. An example that starts very
+// light can grow for many rounds before that would show. So below one copy, its move is measured
+// against its own weight or its proportion, whichever is more.
+fn widest_move(weights: [List<F64>], before: [List<F64>], proportions: [F64]) -> F64 {
   proved require before.size == weights.size
-  proved require every zone, row in weights { row.size == before[zone].size }
+  proved require every zone, row in weights { row.size == before[zone].size == proportions.size }
 
   var widest = 0.0
   for zone, row in weights {
     var moved = 0.0
-    for example, weight in row { moved += (weight - before[zone][example]).abs() }
+    for example, weight in row {
+      moved += (weight - before[zone][example]).abs() / max(min(weight, 1.0), proportions[example])
+    }
+
     widest = max(widest, moved)
   }
 

@@ -247,3 +247,17 @@ test "with no targets, a very light example still gets its share of many small z
   // Its share of these 400,000 homes is 16, and the standard error is 4.
   expect 4 < lucky.sum() < 28
 }
+
+test "rescaling doesn't stop while very light examples are still growing" {
+  // Only the two large families can give more children than there are rented homes.
+  examples = survey() + [survey()[1]]
+  heavy = each(1e3, 1e9, 1e15)
+  weights = [heavy, 1.0, 0.0, heavy, 3.0]
+  targets = [rented(3_800), children(3_880)]
+  var rng = random.new(each(1..=3))
+  place = synthesize_weighted(examples, weights, targets, 10_000, edit rng)
+  expect_within(1, place.sources, [6_160, 10, 0, 3_800])
+
+  town = synthesize_town_weighted(examples, weights, [zone(10_000, targets)], [], edit rng)
+  expect_within(1, town.zones[0].sources, [6_160, 10, 0, 3_800])
+}
