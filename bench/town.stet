@@ -13,6 +13,12 @@ pub fn survey(count: Size, edit rng: random.Rng) -> List<Household> {
   List.filled_by(count, _ => household(0.25, 0.45, edit rng))
 }
 
+// Returns a weight for each example. About one in twenty is withdrawn, and of the rest, the
+// heaviest is a few hundred times the lightest.
+pub fn survey_weights(count: Size, edit rng: random.Rng) -> List<F64> {
+  List.filled_by(count, _ => if rng.chance(0.05) { 0.0 } else { 37.4 * rng.normal().exp() })
+}
+
 // Returns 35 totals, counted from a town of `size` households that's then thrown away.
 pub fn census(size: Size, edit rng: random.Rng) -> List<Total> {
   homes = List.filled_by(size, _ => household(0.45, 0.6, edit rng))

@@ -13,6 +13,17 @@ test "ten thousand households from 300 biased examples meet the census" {
   expect Set.of(town.sources).size >= 290
 }
 
+test "a survey with uneven weights still meets the census, without its withdrawn examples" {
+  var rng = random.new(each(1..=3))
+  examples = survey(300, edit rng)
+  targets = census(10_000, edit rng)
+  weights = survey_weights(300, edit rng)
+  town = synthpop.synthesize_weighted(examples, weights, targets, 10_000, edit rng)
+
+  expect town.groups.size == 10_000 and town.gaps.all(each => each.gap.abs() <= 2)
+  expect weights.has(0.0) and town.sources.all(source => weights[source] > 0.0)
+}
+
 test "rescaling does most of the work, and swaps do the rest" {
   var rng = random.new(1)
   examples = survey(300, edit rng)
