@@ -68,6 +68,34 @@ pub fn synthesize_town_by_safe_tests(
   synthpop.synthesize_town(examples, zones, areas, edit rng, options)
 }
 
+pub fn synthesize_weighted_by_safe_tests(
+  examples: [Group<Bool, u8>],
+  weights: [F64],
+  targets: [Target<Bool, u8>],
+  size: Size,
+  edit rng: random.Rng,
+  options: Options,
+) -> Population<Bool, u8> {
+  claim never panics except [rounding.unusable_weights, margins.too_many_members]
+  claim terminates
+
+  synthpop.synthesize_weighted(examples, weights, targets, size, edit rng, options)
+}
+
+pub fn synthesize_town_weighted_by_safe_tests(
+  examples: [Group<Bool, u8>],
+  weights: [F64],
+  zones: [Zone<Bool, u8>],
+  areas: [Area<Bool, u8>],
+  edit rng: random.Rng,
+  options: Options,
+) -> Town<Bool, u8> {
+  claim never panics except [rounding.unusable_weights, margins.too_many_members]
+  claim terminates
+
+  synthpop.synthesize_town_weighted(examples, weights, zones, areas, edit rng, options)
+}
+
 pub fn safe_targets(total: Size, age: u8) -> List<Target<Bool, u8>> {
   [
     Target { name: "rented", total, counts: :groups(is_rented) },

@@ -92,25 +92,31 @@ pub fn synthesize<Shared: Owned + Copy, Member: Owned + Copy>(
   claim never uses fitting.fit_weights except [draw]
   claim if fails { identical(rng, old rng) }
 
-  synthesize_from(examples, List.filled(examples.size, 1.0), targets, size, edit rng, options)
+  check_place(examples, targets, size)
+
+  start = List.filled(examples.size, 1.0)
+  sources = draw(margins_for(targets, examples, [0]), start, size, edit rng, options)
+  population_of(sources, examples, targets)
 }
 
-// `start` has a positive, finite weight for each example.
-fn synthesize_from<Shared: Owned + Copy, Member: Owned + Copy>(
+fn check_place<Shared: Owned, Member: Owned>(
   examples: [Group<Shared, Member>],
-  start: [F64],
   targets: [Target<Shared, Member>],
   size: Size,
-  edit rng: random.Rng,
-  options: Options,
-) -> Population<Shared, Member> fails Refusal {
-  proved require start.size == examples.size
-
+) fails Refusal {
   unmatched = find_unmatched(examples, targets)
   if not unmatched.is_empty() { fail :unmatched(unmatched) }
   if examples.is_empty() and size > 0 { fail :no_examples }
+}
 
-  sources = draw(margins_for(targets, examples, [0]), start, size, edit rng, options)
+// Copies the examples that were chosen, and measures the result.
+fn population_of<Shared: Owned + Copy, Member: Owned + Copy>(
+  take sources: List<Size>,
+  examples: [Group<Shared, Member>],
+  targets: [Target<Shared, Member>],
+) -> Population<Shared, Member> {
+  proved require every source in sources { source < examples.size }
+
   groups = sources.map(source => examples[source])
   gaps = measure(groups, targets)
   Population { groups, sources, gaps }

@@ -93,25 +93,33 @@ pub fn synthesize_town<Shared: Owned + Copy, Member: Owned + Copy>(
   claim never uses fitting.fit_zone_weights except [draw_town]
   claim if fails { identical(rng, old rng) }
 
-  synthesize_town_from(examples, List.filled(examples.size, 1.0), zones, areas, edit rng, options)
-}
-
-// `start` has a positive, finite weight for each example.
-fn synthesize_town_from<Shared: Owned + Copy, Member: Owned + Copy>(
-  examples: [Group<Shared, Member>],
-  start: [F64],
-  zones: [Zone<Shared, Member>],
-  areas: [Area<Shared, Member>],
-  edit rng: random.Rng,
-  options: Options,
-) -> Town<Shared, Member> fails TownRefusal {
-  proved require start.size == examples.size
-
   check_town(examples, zones, areas)
 
   margins = town_margins(examples, zones, areas)
+  start = List.filled(examples.size, 1.0)
   sources = draw_town(margins, start, zones.map(zone => zone.size), edit rng, options)
-  fitted = List.filled_by(zones.size, index => zones[index].filled_with(sources[index], examples))
+  town_of(sources, examples, zones, areas)
+}
+
+// Copies the examples that were chosen for each zone, and measures the result.
+fn town_of<Shared: Owned + Copy, Member: Owned + Copy>(
+  sources: [List<Size>],
+  examples: [Group<Shared, Member>],
+  zones: [Zone<Shared, Member>],
+  areas: [Area<Shared, Member>],
+) -> Town<Shared, Member> {
+  proved require every area in areas { area.lists_only(zones.size) }
+  proved require sources.size == zones.size and every index, row in sources {
+    row.size == zones[index].size and every source in row { source < examples.size }
+  }
+
+  claim result.zones.size == zones.size and result.areas.size == areas.size
+  claim every index, zone in zones { is_true_zone(result.zones[index], zone, examples) }
+  claim every index, zone in result.zones { zone.sources == sources[index] }
+  claim every index, area in areas { is_true_area(result.areas[index], area, result.zones) }
+
+  var fitted = List<FittedZone<Shared, Member>>()
+  for index, zone in zones { fitted.push(zone.filled_with(sources[index], examples)) }
   reports = areas.map(area => area.measured_in(fitted))
   Town { zones: fitted, areas: reports }
 }
@@ -256,7 +264,7 @@ fn Zone.filled_with<Shared: Owned + Copy, Member: Owned + Copy>(
   examples: [Group<Shared, Member>],
 ) -> FittedZone<Shared, Member> {
   proved require sources.size == @size and every source in sources { source < examples.size }
-  claim is_true_zone(result, self, examples)
+  claim is_true_zone(result, self, examples) and result.sources == sources
 
   groups = sources.map(source => examples[source])
   gaps = measure(groups, @targets)
