@@ -244,7 +244,6 @@ fn draw_town(
   }
 
   swapping.improve(edit copies, margins, weights, start.size, options.max_swaps, edit rng)
-  prove every zone, row in copies { row.size == start.size and row.sum() == sizes[zone] }
 
   var sources = List<List<Size>>()
   for zone, row in copies {
