@@ -2,7 +2,8 @@
 Draws a population of whole households, or other groups, from a few examples, so that it approaches
 known totals for the groups and for their members. You supply the examples, the totals and the random
 numbers. You get back exactly as many groups as you asked for, and the gap that's left for each total.
-It can fit one place, or [a town of many zones](#a-town-of-zones) at once.
+It can fit one place, or [a town of many zones](#a-town-of-zones) at once, and can start from
+[your survey's own weights](#starting-weights).
 
 Add it to a Stet program with `stet add PATH/TO/THIS/FOLDER local/synthpop`, and then:
 
@@ -135,9 +136,45 @@ It fails with the first of these that applies, and with nothing else:
 | `:unknown_zone(area)` | An area lists a zone that doesn't exist | The first such area's `index` and `name`, and its first bad `zone` |
 | `:no_examples` | There are no examples, and some zone's size is above 0 | |
 
+## Starting weights
+Every example starts equal, unless you say how many real homes each stands for. To do that, call
+`synthesize_weighted` or `synthesize_town_weighted`, with a weight for each example, in the examples'
+order. They're otherwise the same as the calls above. This goes on from the town's program:
+
+```stet
+  weights = [37.4, 112.2, 37.4, 149.6]
+  village = synthpop.synthesize_weighted(survey, weights, [rented(500)], 1_000, edit rng)
+  mix = List.filled_by(survey.size, at => village.sources.count(source => source == at))
+  Console.print("Village: copies {mix}")
+
+  weighted = synthpop.synthesize_town_weighted(survey, weights, zones, areas, edit rng)
+  Console.print("Town: gap {weighted.areas[0].gaps[0].gap}")
+```
+```text
+Village: copies [125, 375, 100, 400]
+Town: gap 0
+```
+
+- A weight is any finite number that's 0 or more, and only the proportions matter. A positive one
+  that's under 1e-180 of the heaviest counts as that much.
+- The totals still come first, and the weights settle what they leave open, in every zone. With no
+  targets, each example gets its share of the size, rounded up or down at random. Totals that conflict
+  take many swaps, which can move the mix away from your proportions.
+- **An example whose weight is 0 is never copied.** It's as though you'd left it out, but `sources`
+  still gives places in your whole list. So a positive target that only such examples match is
+  `:unmatched`, and if every weight is 0, you have no examples.
+
+Ahead of any other refusal, both calls fail with the first of these that applies:
+
+| `WeightRefusal` | When | What it holds |
+|-|-|-|
+| `:wrong_count(given)` | There isn't one weight for each example | The numbers of `weights` and `examples` |
+| `:bad_weight(place)` | A weight is negative, infinite or not a number | The first such weight's place, from 0 |
+
 ## How it fits
 1. **Rescale.** Each example has a weight, which is scaled toward each total in turn, round after
-   round. If the totals can be met, this approaches the most even weights that meet them.
+   round. If the totals can be met, this approaches the weights that meet them and are nearest to
+   your starting weights, or without those, the most even.
 2. **Round.** Each weight is rounded up or down at random, fairly, so that the copies add up to `size`.
 3. **Swap.** A copy of one example is replaced by a copy of another for as long as that lowers the
    sum of gap² / total. It stops where no single swap helps, which may be short of a perfect fit.
@@ -149,7 +186,7 @@ swaps lean toward examples that the whole town has too few of, so that small err
 **Read the gaps.** Totals that conflict, or that the examples can't reach, aren't refused: you get a
 compromise. It goes by gap² / total, so a gap of 10 matters more in a total of 50 than in one of 5,000.
 **A total of 0 is weighed like a total of 1, and isn't a ban.** To rule a kind of group out, leave it
-out of the examples.
+out of the examples, or give its examples a weight of 0.
 
 A compromise may lean on a few extreme examples and leave others out, and `sources` shows if it does.
 The order of the targets affects which, or in a town the random numbers. Totals that can be met may
@@ -178,14 +215,19 @@ district of 20 zones has 5 for income, and the town has 18 for age by sex.
 Time and memory grow at least as the zones times the examples, and the 2,000 zones take about 180 MB.
 When totals conflict, rescaling may use all of its rounds: `max_rounds: 1_000` cuts the 60 s to about 20.
 
+Starting weights, of which the heaviest is a few hundred times the lightest, give similar gaps in all
+of these cases, and take up to twice as long.
+
 ## What's proved
-These hold for every call that ends without a panic:
+These hold for every call that ends without a panic, with or without weights:
 - The population has exactly the requested number of groups, and so has each zone of a town.
 - Each group is identical to the example that `sources` names.
+- An example whose weight is 0 is never copied, in any zone.
 - A call fails exactly in the cases above, for the first that applies. It then does no fitting, and
   uses none of your random numbers.
 - The list of unmatched targets has all of them and no others, each once and in order. An unknown zone
-  is the first bad number of the first area that has one.
+  is the first bad number of the first area that has one. A refusal of weights gives both counts, or
+  the place of the first bad one.
 - Every reported count and gap equals a recount of the returned groups. The same goes for `measure`.
   A zone's counts its own groups, and an area's counts those of just the zones that it lists, each once.
 - A town's zones and areas come back in your order, with their names.
@@ -219,10 +261,15 @@ It also panics if one of your own tests does, or if the population doesn't fit i
   zones, which also have to take under 10 seconds.
 - That rounding is fair and moves each weight by less than one copy, that an example which is listed
   twice starts with twice the weight, and that the groups come in a random order.
+- That starting weights settle what the totals leave open, and that with no targets each example gets
+  its share, rounded up or down and fair on average. Shares are floats, good to about 15 digits of the
+  size.
+- That equal weights give the same population as none, and a weight of 0 the same as no example.
 - That swaps never make the fit worse, and by default go on until no single swap would better it by
   more than a float's rounding error. Also how ties between swaps are settled.
 - That neither an example's place in the list nor a zone's makes a difference to its chances.
 - That a total with no groups to count doesn't spoil the others' fit.
-- That a seed gives `synthesize` the same population as before there were zones.
+- That a seed gives `synthesize` the same population as before there were zones, and `synthesize_town`
+  the same as before there were weights.
 - That `max_rounds` and `max_swaps` limit the work, and that swaps stay quick when only a few
   examples can make them.
