@@ -223,30 +223,30 @@ These hold for every call that ends without a panic, with or without weights:
 - The population has exactly the requested number of groups, and so has each zone of a town.
 - Each group is identical to the example that `sources` names.
 - An example whose weight is 0 is never copied, in any zone.
-- A call fails exactly in the cases above, for the first that applies. It then does no fitting, and
-  uses none of your random numbers.
+- A call is refused if one of the refusals that this page lists applies, and never otherwise. It gives
+  the first that applies, does no fitting, and uses none of your random numbers.
 - The list of unmatched targets has all of them and no others, each once and in order. An unknown zone
   is the first bad number of the first area that has one. A refusal of weights gives both counts, or
   the place of the first bad one.
 - Every reported count and gap equals a recount of the returned groups. The same goes for `measure`.
-  A zone's counts its own groups, and an area's counts those of just the zones that it lists, each once.
+  A zone's gaps count its own groups. An area's count the groups in just the zones that it lists, each
+  zone once.
 - A town's zones and areas come back in your order, with their names.
 
 And these hold for every call:
 - The package's own code can only panic in the two ways that the next section lists. No index is
   out of range, and no other sum overflows.
-- It comes to an end, if your tests do. That doesn't say how soon.
+- It comes to an end, if your targets' tests do. That doesn't say how soon.
 - It reads no clock, file or other source of chance, so its answer depends only on its arguments.
 
-**Where the proofs stop.** They say nothing about how good the fit is: swaps that did nothing would
-satisfy them, which is why `stet prove -v` calls the claims of `improve` weak. The swaps' running gaps
-are proved to match the table of amounts that they're given, but filling in that table is only tested.
-So is which zones it lists for each target.
+**Where the proofs stop.** They don't say that the population comes close to your totals, or that it
+follows your weights above 0. Rescaling, fair rounding and the choice of swaps are
+[only tested](#whats-only-tested). A poor fit always shows in the gaps, but a mix that has strayed from
+your weights may not, so count `sources` to check that.
 
-The code is generic, and the prover checks it for one type at a time. Here those are Ints, the demo's
-and the benchmark's types, and those in proved.stet, which has tests that could overflow. The fitting
-works on plain numbers, so its proofs hold for any type. To have a rule proved for your own types,
-claim it on your function that calls the package.
+The prover checks the code for one choice of types at a time, and here each call is checked for one or
+a few sample choices. The fitting works on plain numbers, so its proofs hold for any types. To have a
+rule proved for your own groups and members, claim it on your function that calls the package.
 
 ## What's checked at run time
 A call panics if one of these fails:
