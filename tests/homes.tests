@@ -1,0 +1,86 @@
+// The homes, totals and calls that the tests in this folder share.
+
+import random
+import synthpop { Area, Group, Options, Population, Target, Town, Zone }
+
+pub type Tenure = owned | rented
+pub type Household = Group<Tenure, Int>  // A member is just an age.
+pub type Total = Target<Tenure, Int>
+
+pub fn home(tenure: Tenure, take ages: List<Int>) -> Household {
+  Group { shared: tenure, members: ages }
+}
+
+// These are the README's A, B, C and D.
+pub fn survey() -> List<Household> {
+  [home(:owned, [78]), home(:owned, [41, 39, 9, 6]), home(:rented, [24]), home(:rented, [33, 3])]
+}
+
+fn is_rented(group: Household) -> Bool { group.shared == :rented }
+fn is_alone(group: Household) -> Bool { group.members.size == 1 }
+fn is_aged(age: Int, from: Int, to: Int) -> Bool { from <= age <= to }
+
+pub fn rented(total: Size) -> Total { Target { name: "rented", total, counts: :groups(is_rented) } }
+pub fn alone(total: Size) -> Total { Target { name: "alone", total, counts: :groups(is_alone) } }
+
+pub fn aged(from: Int, to: Int, total: Size) -> Total {
+  Target { name: "aged {from} to {to}", total, counts: :members(is_aged(_, from, to)) }
+}
+
+pub fn children(total: Size) -> Total { aged(0, 17, total) }
+pub fn adults(total: Size) -> Total { aged(18, 200, total) }
+pub fn people(total: Size) -> Total { aged(0, 200, total) }
+
+pub fn zone(size: Size, take targets: List<Total> = []) -> Zone<Tenure, Int> {
+  Zone { name: "Zone", size, targets }
+}
+
+pub fn area(take zones: List<Int>, take targets: List<Total>) -> Area<Tenure, Int> {
+  Area { name: "Area", zones, targets }
+}
+
+pub fn first_zones(count: Size) -> List<Int> { List.filled_by(count, place => place) }
+
+// With no weights, it makes the calls that take none.
+pub data Survey { examples: List<Household> = survey(), weights: List<F64>? = none }
+
+pub fn Survey.place(
+  self,
+  targets: [Total],
+  size: Size,
+  seed: Int,
+  options: Options = Options {},
+) -> Population<Tenure, Int> {
+  var rng = random.new(seed)
+  weights = @weights else return synthpop.synthesize(@examples, targets, size, edit rng, options)
+  synthpop.synthesize_weighted(@examples, weights, targets, size, edit rng, options)
+}
+
+pub fn Survey.town(
+  self,
+  zones: [Zone<Tenure, Int>],
+  areas: [Area<Tenure, Int>],
+  seed: Int,
+  options: Options = Options {},
+) -> Town<Tenure, Int> {
+  var rng = random.new(seed)
+  weights = @weights else {
+    return synthpop.synthesize_town(@examples, zones, areas, edit rng, options)
+  }
+
+  synthpop.synthesize_town_weighted(@examples, weights, zones, areas, edit rng, options)
+}
+
+// Returns how many copies there are of each example.
+pub fn Survey.mix(self, sources: [Size]) -> List<Int> {
+  var copies = List.filled(@examples.size, 0)
+  for source in sources { copies[source] += 1 }
+  copies
+}
+
+// Returns the zones' gaps, and then the areas'.
+pub fn all_gaps(town: Town<Tenure, Int>) -> List<synthpop.Gap> {
+  town.zones.flat_map(each => each.gaps) + town.areas.flat_map(each => each.gaps)
+}
+
+pub fn widest(gaps: [synthpop.Gap]) -> Int { gaps.map(each => each.gap.abs()).max() else 0 }
