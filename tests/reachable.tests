@@ -1,5 +1,7 @@
 // Totals that can be met are met.
 
+import random
+import synthpop
 import ./homes {
   Survey, Total, aged, all_gaps, alone, area, children, first_zones, home, people, rented, survey,
   widest, zone,
@@ -38,5 +40,53 @@ test "a town meets totals that are far from its weights" {
 
     split = given.town(List.filled(10, zone(1_000)), [area(first_zones(10), targets)], seed)
     expect widest(all_gaps(split)) <= 5
+  }
+}
+
+// A survey, and how many copies of each example a real population has.
+type Known { given: Survey, copies: List<Size> }
+
+// Draws four ordinary homes, often with a care home beside them, and often with uneven weights.
+// Some are far rarer than others, which is what makes totals hard to reach.
+fn Known.new(edit rng: random.Rng) -> Known {
+  var examples = List.filled_by(4, _ => {
+    ages =
+      List.filled_by(rng.between(1, 3), _ => rng.between(18, 90)) + List.filled(rng.below(4), 9)
+    home(if rng.chance(0.5) { :rented } else { :owned }, ages)
+  })
+
+  var copies = examples.map(_ => Size(1 + rng.below(if rng.chance(0.5) { 30 } else { 1_000 })))
+  if rng.chance(0.5) {
+    examples.push(home(:owned, List.filled(rng.between(20, 100), 80)))
+    copies.push(rng.between(1, 5))
+  }
+
+  weights = examples.map(_ => 10.0.powi(rng.below(4)))
+  Known {
+    given: Survey { examples, weights: if rng.chance(0.7) { weights } else { none } },
+    copies,
+  }
+}
+
+fn Known.totals(self) -> List<Total> {
+  var targets: List<Total> = [rented(0), people(0), children(0), aged(65, 200, 0)]
+  for at, example in @given.examples {
+    for index, each in synthpop.measure([example], targets) {
+      targets[index].total += each.count * @copies[at]
+    }
+  }
+
+  targets
+}
+
+test "a town of one zone fits as closely as the same place by itself" (seed: u32) {
+  var rng = random.new(seed)
+  for _ in 0..10 {
+    known = Known(edit rng)
+    (targets, size) = (known.totals(), known.copies.sum())
+    place = known.given.place(targets, size, seed)
+    own = known.given.town([zone(size, targets)], [], seed)
+    covered = known.given.town([zone(size)], [area([0], targets)], seed)
+    for town in [own, covered] { expect widest(all_gaps(town)) <= widest(place.gaps) + 2 }
   }
 }
