@@ -3,8 +3,8 @@
 import random
 import synthpop
 import ./homes {
-  Survey, Total, aged, all_gaps, alone, area, children, first_zones, home, people, rented, survey,
-  widest, zone,
+  Household, Survey, Total, aged, all_gaps, alone, area, children, first_zones, home, people,
+  rented, survey, widest, zone,
 }
 
 test "a town keeps its care homes" {
@@ -88,5 +88,24 @@ test "a town of one zone fits as closely as the same place by itself" (seed: u32
     own = known.given.town([zone(size, targets)], [], seed)
     covered = known.given.town([zone(size)], [area([0], targets)], seed)
     for town in [own, covered] { expect widest(all_gaps(town)) <= widest(place.gaps) + 2 }
+  }
+}
+
+test "ordinary homes meet their totals within the default limits" {
+  set_time_limit(120s)
+
+  // Only 240, 340, 9,400 and 20 copies meet these.
+  examples: List<Household> = [
+    home(:rented, [30, 5, 7]),
+    home(:owned, [40, 40, 5, 7, 9]),
+    home(:owned, [50, 50, 20]),
+    home(:rented, [30, 30]),
+  ]
+
+  given = each(Survey { examples }, Survey { examples, weights: [1.0, 100.0, 1.0, 1.0] })
+  targets = [people(30_660), rented(260), children(1_500)]
+  for seed in 0..100 {
+    expect widest(given.place(targets, 10_000, seed).gaps) <= 2
+    expect widest(all_gaps(given.town([zone(10_000, targets)], [], seed))) <= 2
   }
 }
