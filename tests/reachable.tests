@@ -1,7 +1,7 @@
 // Totals that can be met are met.
 
 import random
-import synthpop
+import synthpop { Options }
 import ./homes {
   Household, Survey, Total, aged, all_gaps, alone, area, children, first_zones, home, people,
   rented, survey, widest, zone,
@@ -107,5 +107,31 @@ test "ordinary homes meet their totals within the default limits" {
   for seed in 0..100 {
     expect widest(given.place(targets, 10_000, seed).gaps) <= 2
     expect widest(all_gaps(given.town([zone(10_000, targets)], [], seed))) <= 2
+  }
+}
+
+// Swaps can only mend a small error, so this makes none. Rounding moves each example by less than a
+// copy in each zone, and any more than that was left by rescaling.
+test "totals that a real population meets are met, but for rounding" (seed: u32) {
+  var rng = random.new(seed)
+  for _ in 0..10 {
+    north = Known(edit rng)
+    south = Known { ..north, copies: north.copies.map(count => Size(rng.below(2 * count))) }
+    both = Known {
+      ..north,
+      copies: List.filled_by(north.copies.size, at => Size(north.copies[at] + south.copies[at])),
+    }
+
+    one_each = synthpop.measure(north.given.examples, north.totals())
+
+    options = Options { max_swaps: 0 }
+    place = north.given.place(north.totals(), north.copies.sum(), seed, options)
+    for at, each in place.gaps { expect each.gap.abs() <= one_each[at].count }
+
+    // Each zone has its own total of rented homes, and the town has the rest.
+    zones = [north, south].map(known => zone(known.copies.sum(), known.totals()[..1]))
+    town = north.given.town(zones, [area([0, 1], both.totals()[1..])], seed, options)
+    for each in town.zones { expect each.gaps[0].gap.abs() <= one_each[0].count }
+    for at, each in town.areas[0].gaps { expect each.gap.abs() <= 2 * one_each[at + 1].count }
   }
 }
