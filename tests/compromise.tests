@@ -1,0 +1,30 @@
+// When totals conflict, the compromise is shared as fairly as totals that agree would be.
+
+import ./homes { Survey, area, rented, zone }
+
+fn expect_within(slack: Int, numbers: [Int], expected: [Int]) {
+  expect numbers.size == expected.size
+  for at, number in numbers { expect (number - expected[at]).abs() <= slack }
+}
+
+test "the weights settle what two totals of rented homes leave open, in either order" {
+  set_time_limit(120s)
+  given = Survey { weights: [1.0, 99.0, 1.0, 99.0] }
+  targets = each([4_000, 4_200], [4_200, 4_000]).map(total => rented(total))
+  for seed in 0..100 {
+    mix = given.mix(given.place(targets, 10_000, seed).sources)
+    expect mix[2] + mix[3] == 4_098
+    expect_within(3, mix, [59, 5_843, 41, 4_057])
+  }
+}
+
+test "the weights settle what's left open when zones conflict with their town" {
+  set_time_limit(120s)
+  given = Survey { weights: [100.0, 1.0, 100.0, 1.0] }
+  zones = List.filled(2, zone(5_000, [rented(1_900)]))
+  for seed in 0..100 {
+    for each in given.town(zones, [area([0, 1], [rented(3_990)])], seed).zones {
+      expect_within(3, given.mix(each.sources), [3_024, 30, 1_927, 19])
+    }
+  }
+}
