@@ -1,6 +1,6 @@
 // When totals conflict, the compromise is shared as fairly as totals that agree would be.
 
-import ./homes { Survey, area, rented, zone }
+import ./homes { Survey, area, children, rented, zone }
 
 fn expect_within(slack: Int, numbers: [Int], expected: [Int]) {
   expect numbers.size == expected.size
@@ -26,5 +26,33 @@ test "the weights settle what's left open when zones conflict with their town" {
     for each in given.town(zones, [area([0, 1], [rented(3_990)])], seed).zones {
       expect_within(3, given.mix(each.sources), [3_024, 30, 1_927, 19])
     }
+  }
+}
+
+// A total is this many percent off.
+type Error = Int where -10 <= it <= 10
+type Weight = Int where 1 <= it <= 100
+
+fn off_by(error: Error, total: Size) -> Size { total * (100 + error) / 100 }
+
+// These totals tell all four examples apart, and still leave one choice open.
+test "totals that conflict give the same mix as asking for their compromise" (
+  weights: [Weight; 4],
+  errors: [Error; 4],
+  seed: u8,
+) {
+  given = Survey { weights: weights.map(weight => F64(weight)) }
+  targets = [
+    rented(off_by(errors[0], 1_900)),
+    children(off_by(errors[1], 2_600)),
+    rented(off_by(errors[2], 1_900)),
+    children(off_by(errors[3], 2_600)),
+  ]
+
+  place = given.place(targets, 5_000, seed)
+  town = given.town([zone(5_000, targets[..2])], [area([0], targets[2..])], seed).zones[0]
+  for (sources, gaps) in [(place.sources, place.gaps), (town.sources, town.gaps)] {
+    agreed = given.place([rented(gaps[0].count), children(gaps[1].count)], 5_000, seed)
+    expect_within(6, given.mix(sources), given.mix(agreed.sources))
   }
 }
