@@ -1,6 +1,6 @@
 // When totals conflict, the compromise is shared as fairly as totals that agree would be.
 
-import ./homes { Survey, area, children, rented, zone }
+import ./homes { Survey, adults, all_gaps, area, children, people, rented, zone }
 
 fn expect_within(slack: Int, numbers: [Int], expected: [Int]) {
   expect numbers.size == expected.size
@@ -54,5 +54,44 @@ test "totals that conflict give the same mix as asking for their compromise" (
   for (sources, gaps) in [(place.sources, place.gaps), (town.sources, town.gaps)] {
     agreed = given.place([rented(gaps[0].count), children(gaps[1].count)], 5_000, seed)
     expect_within(6, given.mix(sources), given.mix(agreed.sources))
+  }
+}
+
+test "a hamlet beside a city gets its share of the children" {
+  set_time_limit(120s)
+  (own, city_is_first) = each((false, false), (false, true), (true, false))
+  hamlet = zone(100, if own { [rented(38)] } else { [] })
+  city = zone(9_900, if own { [rented(3_762)] } else { [] })
+  zones = if city_is_first { [city, hamlet] } else { [hamlet, city] }
+  areas = [area([0, 1], [children(5_200), adults(11_800), people(17_850)])]
+  var sum = 0
+  for seed in 0..1_000 {
+    town = Survey {}.town(zones, areas, seed)
+    count = town.zones[Int(city_is_first)].groups.sum(group => group.members.count(age => age < 18))
+    if seed < 100 {
+      expect 45 <= count <= 61
+      expect_within(4, town.areas[0].gaps.map(each => each.gap), [127, 288, -435])
+    }
+
+    sum += count
+  }
+
+  expect 52_000 <= sum <= 55_000
+}
+
+test "small zones get their share of the rented homes when areas conflict" {
+  set_time_limit(120s)
+  zones = [20, 200, 4_780, 5_000].map(size => zone(size))
+  areas = [
+    area([0, 1, 2], [rented(2_000)]),
+    area([3], [rented(2_000)]),
+    area([0, 1, 2, 3], [rented(4_200)]),
+  ]
+
+  for seed in 0..100 {
+    town = Survey {}.town(zones, areas, seed)
+    renters = town.zones.map(each => each.groups.count(group => group.shared == :rented))
+    expect 6 <= renters[0] <= 10 and 79 <= renters[1] <= 85
+    expect_within(2, all_gaps(town).map(each => each.gap), [49, 49, -102])
   }
 }
