@@ -95,3 +95,29 @@ test "small zones get their share of the rented homes when areas conflict" {
     expect_within(2, all_gaps(town).map(each => each.gap), [49, 49, -102])
   }
 }
+
+type Tens = Int where 1 <= it <= 30
+
+// The zones have no totals of their own, or ones that are in proportion to their sizes.
+test "each zone takes its share of a compromise, in proportion to its size" (
+  weights: [Weight; 4],
+  errors: [Error; 3],
+  tens: [Tens; 2],
+  has_own: Bool,
+  seed: u8,
+) {
+  given = Survey { weights: weights.map(weight => F64(weight)) }
+  sizes = [10 * tens[0], 5_000 - 10 * (tens[0] + tens[1]), 10 * tens[1]]
+  zones = sizes.map(size => zone(size, if has_own { [rented(size * 4 / 10)] } else { [] }))
+  targets = [
+    children(off_by(errors[0], 2_600)),
+    adults(off_by(errors[1], 5_900)),
+    people(off_by(errors[2], 8_500)),
+  ]
+
+  town = given.town(zones, [area([0, 1, 2], targets)], seed)
+  whole = given.mix(town.zones.flat_map(each => each.sources))
+  for at, size in sizes {
+    expect_within(6, given.mix(town.zones[at].sources), whole.map(count => count * size / 5_000))
+  }
+}
