@@ -1,97 +1,95 @@
-// Finds a weight for each example, by rescaling the weights toward each total in turn.
+// Finds each zone's weight for each example. Of the weights whose misfit is least, they're the ones
+// that are nearest to the starting weights (those of least relative entropy). So totals are met if
+// they can be, and otherwise it's here that the compromise is found, and not in the swaps.
 //
-// This is iterative proportional fitting, extended to members: if a total needs more children, a
-// household with one child is scaled by some factor, and one with three by that factor cubed.
-// Scaling both alike, as iterative proportional updating does, can never change their ratio, and so
-// misses totals that could be met. When all of the totals can be met, the weights approach the
-// ones that meet them and are nearest to where they started (those of least relative entropy).
+// Weights only ever change by pulls on the totals (see goals.stet), which is what keeps them
+// nearest to the start. Totals that conflict would pull without end, so each acts as a spring: it's
+// content once its gap is down to `give` times its total times its pull. That weighs the gaps as
+// the misfit does. The springs are brought to rest in stages, each with less give than the one
+// before.
+//
+// Within a stage, all of the pulls are found together, by Newton's method. Taking one total at a
+// time is simpler, but crawls whenever one total nearly undoes another's step.
 
-import random
+import ./goals { Goals }
+import ./linear { add_scaled, dot, is_grid }
 import ./margins { Margin }
 
+// Each stage's springs are this much stiffer. The first are so slack that even a total of 0 in a
+// vast place pulls gently, and a stage that starts at rest costs next to nothing.
+const first_give = 1e9
+const stiffening = 10.0
+const stage_count = 24
+
 // Weights are rounded to whole copies, so a smaller gap than this isn't worth another round.
-const close_enough = 0.001
+const close_enough = 1e-6
 
-// Totals that conflict can shrink a weight on every round. Stopping here, far below one copy, keeps
-// every count above zero, and every factor within a float's range. Each example stops at this times
-// its proportion, so if totals of zero rule them all out, they come back in those proportions.
-const least_weight = 1e-100
+// A stage is at rest once no pull is more than this from where it should be.
+const pull_tolerance = 0.1
 
-// A smaller proportion counts as this, or the factor that lifts it from its floor could overflow.
+// About this much of a count may be rounding error.
+const count_noise = 1e-12
+
+// The pulls of totals that conflict grow with each stage, and cancel out. Beyond this, what's left
+// of them would be mostly rounding error.
+const strongest_pull = 1e10
+
+// A stage usually takes under ten steps. One that takes this many is lost in rounding errors.
+const most_steps = 200
+
+// A step that has been halved this often has no digits left.
+const most_halvings = 60
+
+// A step's pulls are good enough once they'd leave this much of the imbalance.
+const step_tolerance = 0.03
+
+// A weight is never less than this times its proportion, which keeps every count above zero.
+const least_factor = 1e-100
+
+// A smaller proportion counts as this, or its weight could fall out of a float's range.
 const least_proportion = 1e-180
 
-// A town's rounds cost far more than one place's, and if its totals conflict, no gap ever closes.
-// So they stop once this many rounds have left every zone's weights close enough to where they
-// were.
-const rounds_per_look = 50
+// A weight is its zone's size, times its example's proportion, times exp(tilt). The tilts are kept
+// because a weight that has fallen to its floor may be needed again.
+type Mix { tilts: List<List<F64>>, weights: List<List<F64>> }
 
-// The examples that add the same amount to a count, and so are scaled by the same factor.
-type Band { amount: F64, examples: List<Size> }
+// `gives` says how wide a gap each total would put up with for a pull of 1.
+type Stage { goals: read Goals, proportions: [F64], gives: List<F64> }
+  claim @proportions.size == @goals.example_count and @gives.size == @goals.totals.size
 
-type Goal { total: F64, bands: List<Band> }
-
-// The goals that count just these zones.
-type Region { zones: List<Size>, goals: List<Goal> }
-
-// The least that each example's weight may be. From an equal start they're all `least_weight`, and
-// not looking them up saves about 7% of a call's time.
-type Floors { each: List<F64>, are_equal: Bool }
-
-// Returns positive weights that add up to `size`. `start` has a positive, finite weight for each
-// example, and only their proportions matter.
-pub fn fit_weights(margins: [Margin], start: [F64], size: Size, max_rounds: Size) -> List<F64> {
-  require start.size > 0 and size > 0
-  proved require every margin in margins { margin.amounts.size == start.size }
-  claim result.size == start.size
-  claim never panics
-  claim terminates
-
-  // The size comes last, since it has to be met even if the targets can't be.
-  var goals = margins.map(goal_for)
-  goals.push(goal_for(Margin { total: size, amounts: List.filled(start.size, 1) }))
-
-  proportions = proportions_of(start)
-  floors = Floors(proportions)
-  var weights = shares_of(size, proportions)
-  for _ in 0..max_rounds {
-    var widest_gap = 0.0
-    for goal in goals {
-      widest_gap = max(widest_gap, goal.rescale(edit weights, floors))
-    }
-
-    if widest_gap < close_enough { break }
-  }
-
-  weights
-}
-
-// Returns each zone's weights, which add up to its size. Every zone has the same `start`.
-pub fn fit_zone_weights(
+// Returns each zone's weights, which add up to its size. Every zone has the same `start`, with a
+// positive, finite weight for each example, and only their proportions matter.
+pub fn fit_weights(
   margins: [Margin],
   start: [F64],
   sizes: [Size],
   max_rounds: Size,
-  edit rng: random.Rng,
 ) -> List<List<F64>> {
   proved require every margin in margins { margin.is_for(sizes.size, start.size) }
-  claim result.size == sizes.size and has_columns(result, start.size)
+  claim is_grid(result, sizes.size, start.size)
   claim never panics
   claim terminates
 
-  regions = regions_for(margins, start.size, sizes, edit rng)
+  goals = Goals(margins, sizes, start.size)
   proportions = proportions_of(start)
-  floors = Floors(proportions)
-  var weights = sizes.map(size => shares_of(size, proportions))
-  var last_seen = copy weights
-  for round in 1..=max_rounds {
-    for region in regions { region.rescale(edit weights, floors) }
-    if round % rounds_per_look == 0 {
-      if widest_move(weights, last_seen, proportions) < close_enough { break }
-      last_seen = copy weights
+  var mix = Mix(List.filled(sizes.size, List.filled(start.size, 0.0)), goals.sizes, proportions)
+  var pulls = List.filled(goals.totals.size, 0.0), give = first_give, rounds_left = max_rounds
+  for _ in 0..stage_count {
+    invariant mix.is_for(goals) and pulls.size == goals.totals.size
+
+    stage = Stage { goals, proportions, gives: goals.totals.map(total => give * max(total, 1.0)) }
+    before = copy mix.weights
+    pulls = stage.settle(edit mix, pulls, edit rounds_left) else {
+      // Partway through a stage, the weights may be further off than they were at its start.
+      return if misfit(goals, before) < misfit(goals, mix.weights) { before } else { mix.weights }
     }
+
+    if stage.gives.all(each => each < close_enough) { break }
+    if pulls.any(pull => pull.abs() > strongest_pull) { break }
+    give /= stiffening
   }
 
-  weights
+  mix.weights
 }
 
 // Returns each weight as a fraction of the heaviest. Unlike the weights, these can always be added.
@@ -102,190 +100,198 @@ fn proportions_of(start: [F64]) -> List<F64> {
   start.map(weight => max(weight / heaviest, least_proportion))
 }
 
-fn Floors.new(proportions: [F64]) -> Floors {
-  Floors {
-    each: proportions.map(proportion => least_weight * proportion),
-    are_equal: proportions.all(proportion => proportion == 1.0),
+fn misfit(goals: Goals, weights: [List<F64>]) -> F64 {
+  proved require goals.fits(weights)
+
+  var sum = 0.0
+  for goal, count in goals.counts(weights) {
+    total = goals.totals[goal]
+    sum += (count - total) * (count - total) / max(total, 1.0)
   }
+
+  sum
 }
 
-fn shares_of(size: Size, proportions: [F64]) -> List<F64> {
+// Moves each zone's tilts alike, so that its weights add up to its size.
+fn Mix.new(take tilts: List<List<F64>>, sizes: [F64], proportions: [F64]) -> Mix {
+  proved require is_grid(tilts, sizes.size, proportions.size)
+  claim is_grid(result.tilts, sizes.size, proportions.size)
+  claim is_grid(result.weights, sizes.size, proportions.size)
+
+  var weights = List<List<F64>>()
+  for zone, size in sizes { weights.push(scale_to(size, edit tilts[zone], proportions)) }
+  Mix { tilts, weights }
+}
+
+fn scale_to(size: F64, edit tilts: [F64], proportions: [F64]) -> List<F64> {
+  require tilts.size == proportions.size
   claim result.size == proportions.size
 
-  whole = proportions.sum(proportion => proportion)
-  proportions.map(proportion => F64(size) * proportion / whole)
+  highest = tilts.max_by(tilt => tilt) else return []
+  var weights = tilts.map(tilt => (tilt - highest).exp())
+  whole = dot(weights, proportions)
+  excess = whole.ln()
+  for example, proportion in proportions {
+    tilts[example] = tilts[example] - highest - excess
+    weights[example] = size * proportion * max(weights[example] / whole, least_factor)
+  }
+
+  weights
 }
 
-// Groups the totals by the zones that they count, in the order that they're rescaled.
-fn regions_for(
-  margins: [Margin],
-  example_count: Size,
-  sizes: [Size],
-  edit rng: random.Rng,
-) -> List<Region> {
-  proved require every margin in margins { margin.is_for(sizes.size, example_count) }
-  claim every region in result { region.is_within(sizes.size, example_count) }
+// Brings the springs to rest, and returns the pulls that this took. Returns none if the rounds run
+// out first, or a float's digits do.
+fn Stage.settle(self, edit mix: Mix, last_pulls: [F64], edit rounds_left: Size) -> List<F64>? {
+  proved require mix.is_for(@goals) and last_pulls.size == @gives.size
+  claim mix.is_for(@goals)
+  claim if result is some(found) { found.size == @gives.size }
 
-  // When totals conflict, the last has its way. Their order is random, so that this doesn't set
-  // apart two zones whose totals are only listed differently.
-  var shuffled = copy margins
-  rng.shuffle(edit shuffled)
+  var pulls = List.filled(@gives.size, 0.0)
+  for steps in 0..most_steps {
+    invariant mix.is_for(@goals) and pulls.size == @gives.size
 
-  var by_zones = Map<List<Size>, List<Goal>>()
-  for margin in shuffled {
-    // An empty zone has no weights to scale, and a total with only those can't be moved at all.
-    zones = margin.zones.filter(zone => sizes[zone] > 0)
-    if zones.is_empty() { continue }
+    counts = @goals.counts(mix.weights)
+    imbalance = List.filled_by(counts.size, goal => {
+      @goals.totals[goal] - counts[goal] - @gives[goal] * pulls[goal]
+    })
 
-    size = zones.sum(zone => i128(sizes[zone]))
-    by_zones.get_or_insert(zones, []).push(goal_for(shortfall_if_full(margin, size)))
+    tolerances = List.filled_by(counts.size, goal => {
+      close_enough + pull_tolerance * @gives[goal] + count_noise * counts[goal]
+    })
+
+    if widest(imbalance, tolerances) <= 1.0 { return pulls }
+    if rounds_left == 0 { return none }
+
+    // Totals that conflict pull the same way as in the last stage, only harder.
+    guess = if steps == 0 { copy last_pulls } else { List.filled(pulls.size, 0.0) }
+    step = @newton_step(mix.weights, imbalance, tolerances, guess, edit rounds_left)
+    length = try @advance(edit mix, step, dot(imbalance, step))
+    add_scaled(edit pulls, length, step)
   }
 
-  // Each zone's size comes last, since it has to be met even if the targets can't be.
-  for zone, size in sizes {
-    if size == 0 { continue }
-    everyone = Margin { total: size, amounts: List.filled(example_count, 1) }
-    by_zones.get_or_insert([zone], []).push(goal_for(everyone))
-  }
-
-  // Areas come before single zones, or they'd upset the sizes again.
-  var regions = by_zones.map((zones, goals) => Region { zones, goals })
-  regions.sort_by(region => -region.zones.size)
-  regions
+  none
 }
 
-// A total may need the most that each of `size` groups can give, as in a block where every home is
-// rented. Rescaling would never quite get there, so this says instead that no group falls short,
-// which is a total of zero and takes one step. Any other margin is returned as it is.
-fn shortfall_if_full(margin: Margin, size: i128) -> Margin {
-  require size >= 0
-  claim result.amounts.size == margin.amounts.size
+// Returns the pulls that would undo the imbalance, if counts responded in proportion to pulls. This
+// is the method of conjugate gradients, starting from the best multiple of `guess`. Each pass of
+// its loop is a round, and one place usually needs just one.
+fn Stage.newton_step(
+  self,
+  weights: [List<F64>],
+  imbalance: [F64],
+  tolerances: [F64],
+  guess: [F64],
+  edit rounds_left: Size,
+) -> List<F64> {
+  proved require @goals.fits(weights)
+  proved require imbalance.size == tolerances.size == guess.size == @gives.size
+  claim result.size == @gives.size
 
-  most = margin.amounts.max() else 0
-  if size > margin.total or size * most != margin.total { return margin }
+  var step = List.filled(@gives.size, 0.0), left = copy imbalance
+  if guess.any(pull => pull != 0.0) { _ = @follow(guess, weights, edit step, edit left) }
 
-  Margin { ..margin, total: 0, amounts: margin.amounts.map(amount => most - amount) }
+  start = min(widest(imbalance, tolerances), widest(left, tolerances))
+  estimate = @goals.estimate(weights, @gives)
+  var direction = List.filled(@gives.size, 0.0), last_promise = F64.infinity()
+
+  // With exact numbers, it would never take more rounds than there are totals.
+  for _ in 0..10 * @gives.size {
+    invariant step.size == left.size == direction.size == @gives.size
+
+    if rounds_left == 0 { break }
+    rounds_left -= 1
+
+    var next = estimate.pulls_for(left)
+    promise = dot(left, next)
+    add_scaled(edit next, promise / last_promise, direction)
+    direction = next
+    last_promise = promise
+
+    if not @follow(direction, weights, edit step, edit left) { break }
+    if widest(left, tolerances) <= max(step_tolerance * start, 0.5) { break }
+  }
+
+  step
 }
 
-// Moves the weights of the region's zones toward each of its totals. A total scales an example
-// alike in all of them, so it's enough to rescale their sums, and then share those out as before.
-fn Region.rescale(self, edit weights: [List<F64>], floors: Floors) {
-  proved require @is_within(weights.size, floors.each.size)
-  proved require has_columns(weights, floors.each.size)
-  claim has_columns(weights, floors.each.size)
+// Adds the best multiple of `direction` to the step, and takes its effect from the imbalance that's
+// left. Returns false if it has no effect.
+fn Stage.follow(
+  self,
+  direction: [F64],
+  weights: [List<F64>],
+  edit step: [F64],
+  edit left: [F64],
+) -> Bool {
+  proved require @goals.fits(weights) and direction.size == step.size == left.size == @gives.size
 
-  if @zones is [zone] {
-    for goal in @goals { _ = goal.rescale(edit weights[zone], floors) }
-    return
-  }
+  var effect = @goals.response(direction, weights)
+  for goal, give in @gives { effect[goal] += give * direction[goal] }
 
-  var sums = List.filled(floors.each.size, 0.0)
-  for zone in @zones {
-    for example, weight in weights[zone] { sums[example] += weight }
-  }
+  curvature = dot(direction, effect)
+  if not (curvature > 0.0) { return false }
 
-  var rescaled = copy sums
-  for goal in @goals { _ = goal.rescale(edit rescaled, floors) }
+  length = dot(direction, left) / curvature
+  add_scaled(edit step, length, direction)
+  add_scaled(edit left, -length, effect)
+  true
+}
 
-  factors = List.filled_by(sums.size, example => rescaled[example] / sums[example])
-  for zone in @zones {
-    edit row = weights[zone]
-    for example, factor in factors {
-      row[example] = at_least(floors.each[example], row[example] * factor)
+// Takes as much of the step as does good, and returns that fraction. The whole of it can be far too
+// long for a rare example, whose weight grows exponentially.
+//
+// The springs are at rest where a convex energy is least. A step lowers that by `slope` times its
+// length, and raises it by how far the weights move and by what the springs take up. Since nothing
+// is less than a NaN, and a NaN is less than nothing, the weights always stay usable.
+fn Stage.advance(self, edit mix: Mix, step: [F64], slope: F64) -> F64? {
+  proved require mix.is_for(@goals) and step.size == @gives.size
+  claim mix.is_for(@goals)
+
+  shifts = @goals.shifts(step, mix.weights)
+  stretch = dot(step.map(pull => pull * pull), @gives) / 2.0
+  var length = 1.0
+  for _ in 0..most_halvings {
+    var tilts = copy mix.tilts
+    for zone, row in shifts { add_scaled(edit tilts[zone], length, row) }
+
+    trial = Mix(tilts, @goals.sizes, @proportions)
+    if mix.distance_to(trial, @goals) + stretch * length * length < 0.9 * slope * length {
+      mix = trial
+      return length
     }
+
+    length /= 2.0
   }
+
+  none
 }
 
-// Adds up how far each zone's weights have moved, and returns the most. An example that starts very
-// light can grow for many rounds before that would show. So below one copy, its move is measured
-// against its own weight or its proportion, whichever is more.
-fn widest_move(weights: [List<F64>], before: [List<F64>], proportions: [F64]) -> F64 {
-  proved require before.size == weights.size
-  proved require every zone, row in weights { row.size == before[zone].size == proportions.size }
+// This is relative entropy, in a form that keeps its digits for a very short distance.
+fn Mix.distance_to(self, other: Mix, goals: Goals) -> F64 {
+  proved require @is_for(goals) and other.is_for(goals)
 
-  var widest = 0.0
-  for zone, row in weights {
-    var moved = 0.0
+  var distance = 0.0
+  for zone, row in @weights {
     for example, weight in row {
-      moved += (weight - before[zone][example]).abs() / max(min(weight, 1.0), proportions[example])
-    }
-
-    widest = max(widest, moved)
-  }
-
-  widest
-}
-
-pub spec fn has_columns(weights: [List<F64>], example_count: Int) -> Bool {
-  every row in weights { row.size == example_count }
-}
-
-spec fn Region.is_within(self, zone_count: Int, example_count: Int) -> Bool {
-  (every zone in @zones { zone < zone_count })
-    and every goal in @goals { goal.is_within(example_count) }
-}
-
-spec fn Goal.is_within(self, example_count: Int) -> Bool {
-  every band in @bands {
-    every example in band.examples { example < example_count }
-  }
-}
-
-fn goal_for(margin: Margin) -> Goal {
-  claim result.is_within(margin.amounts.size)
-
-  var by_amount = Map<Size, List<Size>>()
-  for example, amount in margin.amounts {
-    if amount > 0 { by_amount.get_or_insert(amount, []).push(example) }
-  }
-
-  bands = by_amount.map((amount, examples) => Band { amount: F64(amount), examples })
-  Goal { total: F64(margin.total), bands }
-}
-
-// Moves the weights toward this total, and returns how far from it they were.
-fn Goal.rescale(self, edit weights: [F64], floors: Floors) -> F64 {
-  proved require @is_within(weights.size) and floors.each.size == weights.size
-
-  parts = @bands.map(band => band.amount * band.examples.sum(example => weights[example]))
-  step = @step(parts)
-  for band in @bands {
-    factor = (step * band.amount).exp()
-    if floors.are_equal {
-      for example in band.examples {
-        weights[example] = at_least(least_weight, weights[example] * factor)
-      }
-    } else {
-      for example in band.examples {
-        weights[example] = at_least(floors.each[example], weights[example] * factor)
+      shift = other.tilts[zone][example] - @tilts[zone][example]
+      distance += if shift.abs() < 0.001 {
+        weight * shift * shift / 2.0
+      } else {
+        other.weights[zone][example] - weight * (1.0 + shift)
       }
     }
   }
 
-  (parts.sum(part => part) - @total).abs()
+  distance
 }
 
-// This is in the innermost loops, where `max` is slower because of its rules for NaN and -0.
-fn at_least(floor: F64, weight: F64) -> F64 {
-  if weight < floor { floor } else { weight }
+// Returns the most times that any of the numbers holds its tolerance.
+fn widest(numbers: [F64], tolerances: [F64]) -> F64 {
+  require numbers.size == tolerances.size
+
+  var most = 0.0
+  for at, number in numbers { most = max(most, number.abs() / tolerances[at]) }
+  most
 }
 
-// Returns the logarithm of the factor for an amount of 1, given each band's part of the count. It's
-// one step of Newton's method, which is exact if there's only one band.
-fn Goal.step(self, parts: [F64]) -> F64 {
-  require parts.size == @bands.size
-
-  if @total == 0.0 { return -F64.infinity() }
-
-  var count = 0.0, moment = 0.0, ceiling = F64.infinity()
-  for at, band in @bands {
-    count += parts[at]
-    moment += parts[at] * band.amount
-
-    // Newton's step can be far too long for a rare, large group, such as a barracks. No band may
-    // pass the whole total by itself.
-    ceiling = min(ceiling, (@total / parts[at]).ln() / band.amount)
-  }
-
-  min((@total / count).ln() * count / moment, ceiling)
-}
+spec fn Mix.is_for(self, goals: Goals) -> Bool { goals.fits(@tilts) and goals.fits(@weights) }

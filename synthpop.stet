@@ -35,7 +35,7 @@ pub data Gap { name: Text, total: Size, count: Size, gap: Int }
 
 // Limits on the work. Reaching one isn't a failure, and the gaps are still true.
 pub data Options {
-  max_rounds: Size = 10_000,  // Each round rescales the weights once for every target.
+  max_rounds: Size = 10_000,  // Each round of rescaling looks at every target once.
   max_swaps: Size = 1 << 56,  // By default, swaps go on until none would help.
 }
 
@@ -95,8 +95,8 @@ pub fn synthesize<Shared: Owned + Copy, Member: Owned + Copy>(
   check_place(examples, targets, size)
 
   start = List.filled(examples.size, 1.0)
-  sources = draw(margins_for(targets, examples, [0]), start, size, edit rng, options)
-  population_of(sources, examples, targets)
+  sources = draw(margins_for(targets, examples, [0]), start, [size], edit rng, options)
+  population_of(sources[0], examples, targets)
 }
 
 fn check_place<Shared: Owned, Member: Owned>(
@@ -154,25 +154,45 @@ fn margins_for<Shared: Owned, Member: Owned>(
   })
 }
 
-// Chooses the example that each group of the population is a copy of, given their starting weights.
+// Chooses the example that each group of each zone is a copy of, given their starting weights. One
+// place is a town of one zone.
 fn draw(
   margins: [Margin],
   start: [F64],
-  size: Size,
+  sizes: [Size],
   edit rng: random.Rng,
   options: Options,
-) -> List<Size> {
-  require start.size > 0 or size == 0
-  proved require every margin in margins { margin.is_for(1, start.size) }
-  claim result.size == size and every source in result { source < start.size }
+) -> List<List<Size>> {
+  proved require every margin in margins { margin.is_for(sizes.size, start.size) }
+  claim result.size == sizes.size and every zone, sources in result {
+    sources.size == sizes[zone] and every source in sources { source < start.size }
+  }
+
   claim never panics except [rounding.unusable_weights, too_many_members]
   claim terminates
 
-  if size == 0 { return [] }
-  weights = fitting.fit_weights(margins, start, size, options.max_rounds)
-  var copies: List<List<Size>> = [rounding.round_to_copies(weights, size, edit rng)]
-  swapping.improve(edit copies, margins, [weights], start.size, options.max_swaps, edit rng)
-  shuffled_sources(copies[0], edit rng)
+  weights = fitting.fit_weights(margins, start, sizes, options.max_rounds)
+  counted = Set.of(margins.flat_map(margin => margin.zones))
+  var copies = List<List<Size>>()
+  for zone, size in sizes {
+    invariant copies.size == zone
+    invariant every at, row in copies { row.size == start.size and row.sum() == sizes[at] }
+
+    copies.push(rounding.round_zone(weights[zone], size, counted.has(zone), edit rng))
+  }
+
+  swapping.improve(edit copies, margins, weights, start.size, options.max_swaps, edit rng)
+
+  var sources = List<List<Size>>()
+  for zone, row in copies {
+    invariant sources.size == zone and every at, drawn in sources {
+      drawn.size == sizes[at] and every source in drawn { source < start.size }
+    }
+
+    sources.push(shuffled_sources(row, edit rng))
+  }
+
+  sources
 }
 
 // Lists each example once for each of its copies, in a random order.

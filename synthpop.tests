@@ -141,7 +141,6 @@ test "totals at both levels pull the population toward them" {
 }
 
 test "a barracks among small homes doesn't keep the totals from being met" {
-  // Rescaling is slow here, and leaves much of the work to the swaps.
   barracks = household(:rented, List.filled(1_000, 20))
   examples = [household(:owned, [70]), household(:owned, [70, 68]), barracks]
   town = run(examples, [renters(2), aged(0, 255, 3_300)], 1_002, seed: each(1..=20))
@@ -351,13 +350,13 @@ test "any example is as likely to come first in the population, or last" {
 }
 
 test "max_rounds limits the rescaling" {
-  // The first round takes the renters from 500 to 900, and then scales all 1,400 down to 1,000.
+  // The first round pulls by 400 / (250 + 900): the gap, over the count's variance and the give.
   examples = [household(:owned, [70]), household(:rented, [24])]
   renters_after = [0, 1, 100].map(max_rounds => {
     copies_made(examples, [renters(900)], 1_000, 1, Options { max_rounds, max_swaps: 0 })[1]
   })
 
-  expect renters_after[0] == 500 and 642 <= renters_after[1] <= 643 and renters_after[2] == 900
+  expect renters_after[0] == 500 and 586 <= renters_after[1] <= 587 and renters_after[2] == 900
 }
 
 test "the first homes of a survey aren't copied more than the last" {

@@ -65,8 +65,8 @@ pub fn synthesize_weighted<Shared: Owned + Copy, Member: Owned + Copy>(
   check_place(kept, targets, size)
 
   start = picked(weights, places)
-  drawn = draw(margins_for(targets, kept, [0]), start, size, edit rng, options)
-  population_of(picked(places, drawn), examples, targets)
+  drawn = draw(margins_for(targets, kept, [0]), start, [size], edit rng, options)
+  population_of(picked(places, drawn[0]), examples, targets)
 }
 
 // This is `synthesize_town`, with the same starting weights in every zone.
@@ -106,8 +106,8 @@ pub fn synthesize_town_weighted<Shared: Owned + Copy, Member: Owned + Copy>(
   }
 
   // A refusal comes before any fitting, and uses none of the random numbers.
-  claim draw_town.calls.size == if fails { 0 } else { 1 }
-  claim never uses fitting.fit_zone_weights except [draw_town]
+  claim draw.calls.size == if fails { 0 } else { 1 }
+  claim never uses fitting.fit_weights except [draw]
   claim if fails { identical(rng, old rng) }
 
   places = places_to_keep(weights, examples.size)
@@ -117,7 +117,7 @@ pub fn synthesize_town_weighted<Shared: Owned + Copy, Member: Owned + Copy>(
 
   margins = town_margins(kept, zones, areas)
   start = picked(weights, places)
-  drawn = draw_town(margins, start, zones.map(zone => zone.size), edit rng, options)
+  drawn = draw(margins, start, zones.map(zone => zone.size), edit rng, options)
   var sources = List<List<Size>>()
   for row in drawn { sources.push(picked(places, row)) }
   town_of(sources, examples, zones, areas)

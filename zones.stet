@@ -89,15 +89,15 @@ pub fn synthesize_town<Shared: Owned + Copy, Member: Owned + Copy>(
   }
 
   // A refusal comes before any fitting, and uses none of the random numbers.
-  claim draw_town.calls.size == if fails { 0 } else { 1 }
-  claim never uses fitting.fit_zone_weights except [draw_town]
+  claim draw.calls.size == if fails { 0 } else { 1 }
+  claim never uses fitting.fit_weights except [draw]
   claim if fails { identical(rng, old rng) }
 
   check_town(examples, zones, areas)
 
   margins = town_margins(examples, zones, areas)
   start = List.filled(examples.size, 1.0)
-  sources = draw_town(margins, start, zones.map(zone => zone.size), edit rng, options)
+  sources = draw(margins, start, zones.map(zone => zone.size), edit rng, options)
   town_of(sources, examples, zones, areas)
 }
 
@@ -215,46 +215,6 @@ fn town_margins<Shared: Owned, Member: Owned>(
   }
 
   margins
-}
-
-// Chooses the example that each group of each zone is a copy of, given their starting weights.
-fn draw_town(
-  margins: [Margin],
-  start: [F64],
-  sizes: [Size],
-  edit rng: random.Rng,
-  options: Options,
-) -> List<List<Size>> {
-  proved require every margin in margins { margin.is_for(sizes.size, start.size) }
-  claim result.size == sizes.size and every zone, sources in result {
-    sources.size == sizes[zone] and every source in sources { source < start.size }
-  }
-
-  claim never panics except [rounding.unusable_weights, too_many_members]
-  claim terminates
-
-  weights = fitting.fit_zone_weights(margins, start, sizes, options.max_rounds, edit rng)
-  counted = Set.of(margins.flat_map(margin => margin.zones))
-  var copies = List<List<Size>>()
-  for zone, size in sizes {
-    invariant copies.size == zone
-    invariant every at, row in copies { row.size == start.size and row.sum() == sizes[at] }
-
-    copies.push(rounding.round_zone(weights[zone], size, counted.has(zone), edit rng))
-  }
-
-  swapping.improve(edit copies, margins, weights, start.size, options.max_swaps, edit rng)
-
-  var sources = List<List<Size>>()
-  for zone, row in copies {
-    invariant sources.size == zone and every at, drawn in sources {
-      drawn.size == sizes[at] and every source in drawn { source < start.size }
-    }
-
-    sources.push(shuffled_sources(row, edit rng))
-  }
-
-  sources
 }
 
 fn Zone.filled_with<Shared: Owned + Copy, Member: Owned + Copy>(

@@ -220,7 +220,7 @@ test "the limits on rounds and swaps are for the whole town" {
   expect renters(run(zones, [], 1, Options { max_rounds: 0, max_swaps: 7 })).sum() == 143
   expect renters(run(zones, [], 1, Options { max_rounds: 0 })) == [0, 0, 0]
 
-  // The first round takes the renters from 500 to 900, and then scales all 1,400 down to 1,000.
+  // The first round pulls by 400 / (250 + 900): the gap, over the count's variance and the give.
   halves = List.filled(2, zone("Half", 500))
   renters_after = [1, 100].map(max_rounds => {
     town =
@@ -228,7 +228,7 @@ test "the limits on rounds and swaps are for the whole town" {
     renters(town).sum()
   })
 
-  expect 640 <= renters_after[0] <= 644 and renters_after[1] == 900
+  expect 586 <= renters_after[0] <= 588 and renters_after[1] == 900
 }
 
 // The rest compare generated towns with a model that's written from the ticket's words. The numbers

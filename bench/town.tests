@@ -73,9 +73,9 @@ test "when the totals conflict, no single swap would better the town's fit" {
   expect town.gaps.any(each => each.gap != 0) and best_gain < 1e-12
 }
 
-// Users rely on a seed to give them the same town again, so these were recorded before there were
-// zones. Every stage has a part in them, and with conflicting totals, so do thousands of swaps.
-test "a seed gives the population that it always has" {
+// Users rely on a seed to give them the same town again, so only record these anew if they've
+// agreed to that. Every stage has a part in them.
+test "a seed gives the population that was recorded" {
   var rng = random.new(1)
   examples = survey(300, edit rng)
   var targets = census(10_000, edit rng)
@@ -84,12 +84,12 @@ test "a seed gives the population that it always has" {
   blurred = synthpop.synthesize(examples, targets, 10_000, edit rng)
 
   expect checksum(agreed.sources) == 594_364_736
-  expect checksum(blurred.sources) == 890_786_118
+  expect checksum(blurred.sources) == 547_735_741
   expect rng.below(1_000_000) == 359_075
 }
 
-// These were recorded before there were starting weights. No target counts the last three zones.
-test "a seed gives the town that it always has" {
+// No target counts the last three zones.
+test "a seed gives the town that was recorded" {
   var rng = random.new(1)
   examples = survey(60, edit rng)
   var totals = plan(examples, 6, 50, edit rng)
@@ -100,8 +100,8 @@ test "a seed gives the town that it always has" {
   blurred = synthpop.synthesize_town(examples, totals.zones, totals.areas, edit rng)
 
   sums = [agreed, blurred].map(town => checksum(town.zones.flat_map(each => each.sources)))
-  expect sums == [358_205_125, 121_307_082]
-  expect rng.below(1_000_000) == 667_583
+  expect sums == [551_626_690, 853_310_677]
+  expect rng.below(1_000_000) == 126_727
 }
 
 fn checksum(sources: [Size]) -> Int {

@@ -64,9 +64,8 @@ pub fn Survey.town(
   options: Options = Options {},
 ) -> Town<Tenure, Int> {
   var rng = random.new(seed)
-  weights = @weights else {
-    return synthpop.synthesize_town(@examples, zones, areas, edit rng, options)
-  }
+  weights =
+    @weights else return synthpop.synthesize_town(@examples, zones, areas, edit rng, options)
 
   synthpop.synthesize_town_weighted(@examples, weights, zones, areas, edit rng, options)
 }
