@@ -23,3 +23,51 @@ test "light examples get their share of a small place" {
 
   expect 50 <= in_places <= 150 and 50 <= in_towns <= 150
 }
+
+type Weight = Int where 1 <= it <= 100
+type Dozen = Int where 0 <= it <= 12
+
+// Adds up, over many runs, what something got and what its share was.
+type Tally { got: F64 = 0.0, due: F64 = 0.0, variance: F64 = 0.0 }
+
+fn Tally.add(edit self, got: Int, due: F64) {
+  @got += F64(got)
+  @due += due
+  @variance += min(due, 1.0)
+}
+
+// If each run rounds its share fairly, this fails less than once in a billion (by Bernstein).
+fn Tally.is_fair(self) -> Bool { (@got - @due).abs() <= 7.0 * @variance.sqrt() + 15.0 }
+
+// The totals are counted from drawn copies, and conflict unless `excess` is 0. The survey is listed
+// twice, so each example has a twin. The second zone's total can't tell A from B either, or C from
+// D.
+test "examples that the totals can't tell apart share their copies by their weights" (
+  weights: [Weight; 4],
+  copies: [Dozen; 4],
+  excess: Dozen,
+) {
+  start = List.filled(4, 1_000.0) + weights.map(weight => F64(weight))
+  given = Survey { examples: survey() + survey(), weights: start }
+  (size, renters, young) = (copies.sum(), copies[2] + copies[3], 2 * copies[1] + copies[3])
+  targets = [rented(renters), children(young), children(young + excess)]
+  zones = [zone(size, targets), zone(size, [rented(renters), rented(renters + excess)])]
+  twins: List<List<Int>> = [[0, 4], [1, 5], [2, 6], [3, 7]]
+  tenures: List<List<Int>> = [[0, 1, 4, 5], [2, 3, 6, 7]]
+  var tallies = List.filled(3, List.filled(8, Tally {}))
+  for seed in 0..200 {
+    place = given.place(targets, size, seed)
+    town = given.town(zones, [], seed)
+    for at, sources in [place.sources, town.zones[0].sources, town.zones[1].sources] {
+      mix = given.mix(sources)
+      for alike in if at < 2 { twins } else { tenures } {
+        per_weight = F64(alike.sum(each => mix[each])) / alike.sum(each => start[each])
+        for example in alike {
+          tallies[at][example].add(mix[example], per_weight * start[example])
+        }
+      }
+    }
+  }
+
+  for tally in tallies.flat_map(row => row) { expect tally.is_fair() }
+}
