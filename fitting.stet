@@ -93,7 +93,7 @@ pub fn fit_weights(
 }
 
 // Returns each weight as a fraction of the heaviest. Unlike the weights, these can always be added.
-fn proportions_of(start: [F64]) -> List<F64> {
+pub fn proportions_of(start: [F64]) -> List<F64> {
   claim result.size == start.size
 
   heaviest = start.max_by(weight => weight) else return []

@@ -16,6 +16,37 @@ pub spec fn are_places(places: [Size], size: Int) -> Bool {
   }
 }
 
+// Returns the indexes of the margins that count each zone.
+pub fn targets_by_zone(margins: [Margin], zone_count: Size) -> List<List<Size>> {
+  proved require every margin in margins { are_places(margin.zones, zone_count) }
+  claim result.size == zone_count
+  claim every zone, targets in result { are_targets_of(targets, zone, margins, margins.size) }
+
+  var by_zone = List.filled(zone_count, List<Size>())
+  for target, margin in margins {
+    invariant by_zone.size == zone_count
+    invariant every zone, targets in by_zone { are_targets_of(targets, zone, margins, target) }
+
+    spec before = by_zone
+    for at, zone in margin.zones {
+      invariant every each, targets in by_zone {
+        targets == if margin.zones[..at].has(each) { before[each] + [target] } else { before[each] }
+      }
+
+      by_zone[zone].push(target)
+    }
+  }
+
+  by_zone
+}
+
+// Of the first `count` margins, these are the ones that count the zone, each once.
+pub spec fn are_targets_of(targets: [Size], zone: Int, margins: [Margin], count: Int) -> Bool {
+  are_places(targets, count) and every target, margin in margins {
+    if target < count { targets.has(target) == margin.zones.has(zone) }
+  }
+}
+
 // Returns the number as a Size. A count that's too large for one would take a population of more
 // than 2^56 members.
 pub inline fn as_count(number: i128) -> Size {

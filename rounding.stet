@@ -11,19 +11,13 @@ const ticket_count = 1 << 52
 const nearly_whole = 0.0001
 
 // Rounds one zone's weights, which add up to `size`. Whole numbers that meet every total mustn't be
-// left to chance, however slight: where areas overlap, no single swap may lead back to them. But
-// if no target counts the zone, its weights are exact shares, and even a tiny one gets its chance.
-pub fn round_zone(
-  weights: [F64],
-  size: Size,
-  is_counted: Bool,
-  edit rng: random.Rng,
-) -> List<Size> {
+// left to chance, however slight: where areas overlap, no single swap may lead back to them.
+pub fn round_zone(weights: [F64], size: Size, edit rng: random.Rng) -> List<Size> {
   claim result.size == weights.size and result.sum() == size
   claim never panics except [unusable_weights]
 
   distance = weights.sum(weight => (weight - weight.round()).abs())
-  if distance == 0.0 or (is_counted and distance < nearly_whole) {
+  if distance < nearly_whole {
     // Beyond 2^53 every float is whole, but they may not add up.
     nearest = weights.filter_map(weight => Size.of(try weight.round().to_int()))
     if nearest.size == weights.size and nearest.sum(count => i128(count)) == size { return nearest }

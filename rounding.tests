@@ -32,15 +32,14 @@ test "the largest size is shared out exactly" {
 
 test "a zone's weights that are all but whole aren't left to chance" {
   var rng = random.new(1), untouched = random.new(1)
-  expect round_zone([2.99998, 1e-100, 7.00002], 10, true, edit rng) == [3, 0, 7]
-  expect round_zone([0.0, 0.0], 0, true, edit rng) == [0, 0]
-    and round_zone([], 0, true, edit rng) == []
+  expect round_zone([2.99998, 1e-100, 7.00002], 10, edit rng) == [3, 0, 7]
+  expect round_zone([0.0, 0.0], 0, edit rng) == [0, 0] and round_zone([], 0, edit rng) == []
   expect rng.next() == untouched.next()
 }
 
 test "a zone's small weights still get their chance" {
   var rng = random.new(1)
-  lucky = List.filled_by(20_000, _ => round_zone([0.999, 0.001], 1, true, edit rng)[1]).sum()
+  lucky = List.filled_by(20_000, _ => round_zone([0.999, 0.001], 1, edit rng)[1]).sum()
 
   // The standard error is 4.5.
   expect 5 < lucky < 35
@@ -49,5 +48,5 @@ test "a zone's small weights still get their chance" {
 test "a zone gets its size even if its weights are too large to add up exactly" {
   var rng = random.new(1)
   size = (1 << 56) - 1
-  expect round_zone([F64(size) / 3.0; 3], size, true, edit rng).sum() == size
+  expect round_zone([F64(size) / 3.0; 3], size, edit rng).sum() == size
 }

@@ -5,7 +5,7 @@
 // proportion to its size, and a small category isn't wiped out to please a large one.
 
 import random
-import ./margins { Margin, are_places, as_count, too_many_members }
+import ./margins { Margin, are_places, are_targets_of, as_count, targets_by_zone, too_many_members }
 
 // A copy of some example adds `amount` to the count of the target at this index.
 type Entry { target: Size, amount: Size }
@@ -247,29 +247,6 @@ fn views_for(margins: [Margin], zone_count: Size, example_count: Size) -> List<V
   targets_by_zone(margins, zone_count).map(targets => View(targets, margins, example_count))
 }
 
-fn targets_by_zone(margins: [Margin], zone_count: Size) -> List<List<Size>> {
-  proved require every margin in margins { are_places(margin.zones, zone_count) }
-  claim result.size == zone_count
-  claim every zone, targets in result { are_targets_of(targets, zone, margins, margins.size) }
-
-  var by_zone = List.filled(zone_count, List<Size>())
-  for target, margin in margins {
-    invariant by_zone.size == zone_count
-    invariant every zone, targets in by_zone { are_targets_of(targets, zone, margins, target) }
-
-    spec before = by_zone
-    for at, zone in margin.zones {
-      invariant every each, targets in by_zone {
-        targets == if margin.zones[..at].has(each) { before[each] + [target] } else { before[each] }
-      }
-
-      by_zone[zone].push(target)
-    }
-  }
-
-  by_zone
-}
-
 fn View.new(targets: [Size], margins: [Margin], example_count: Size) -> View {
   proved require every target in targets { target < margins.size }
   proved require every margin in margins { margin.amounts.size == example_count }
@@ -349,9 +326,8 @@ fn Fit.remove(edit self, row: [Entry]) {
   }
 }
 
-// Returns the example whose copy would raise the misfit least. Of those that tie, as examples that
-// the targets can't tell apart do, it's the one furthest below its weight, and then the first in
-// turn.
+// Returns the example whose copy would raise the misfit least. Of those that tie, it's the one
+// furthest below its weight, and then the first in turn.
 inline fn cheapest(
   copies: [Size],
   weights: [F64],
@@ -442,13 +418,6 @@ pub spec fn has_same_sizes(copies: [List<Size>], before: [List<Size>]) -> Bool {
 spec fn are_gaps_of(gaps: [Gap], copies: [List<Size>], margins: [Margin]) -> Bool {
   gaps.size == margins.size and every target, margin in margins {
     gaps[target] == count_across(copies, margin) - margin.total
-  }
-}
-
-// Of the first `count` margins, these are the ones that count the zone, each once.
-spec fn are_targets_of(targets: [Size], zone: Int, margins: [Margin], count: Int) -> Bool {
-  are_places(targets, count) and every target, margin in margins {
-    if target < count { targets.has(target) == margin.zones.has(zone) }
   }
 }
 

@@ -9,6 +9,7 @@ part weights, zones
 must only panic explicitly
 
 import random
+import ./alike { Merged }
 import ./fitting
 import ./margins { Margin, are_places, as_count, too_many_members }
 import ./rounding
@@ -171,38 +172,19 @@ fn draw(
   claim never panics except [rounding.unusable_weights, too_many_members]
   claim terminates
 
-  weights = fitting.fit_weights(margins, start, sizes, options.max_rounds)
-  counted = Set.of(margins.flat_map(margin => margin.zones))
+  merged = Merged(margins, start, sizes)
+  kind_count = merged.start.size
+  weights = fitting.fit_weights(merged.margins, merged.start, merged.sizes, options.max_rounds)
   var copies = List<List<Size>>()
-  for zone, size in sizes {
+  for zone, size in merged.sizes {
     invariant copies.size == zone
-    invariant every at, row in copies { row.size == start.size and row.sum() == sizes[at] }
+    invariant every at, row in copies { row.size == kind_count and row.sum() == merged.sizes[at] }
 
-    copies.push(rounding.round_zone(weights[zone], size, counted.has(zone), edit rng))
+    copies.push(rounding.round_zone(weights[zone], size, edit rng))
   }
 
-  swapping.improve(edit copies, margins, weights, start.size, options.max_swaps, edit rng)
-
-  var sources = List<List<Size>>()
-  for zone, row in copies {
-    invariant sources.size == zone and every at, drawn in sources {
-      drawn.size == sizes[at] and every source in drawn { source < start.size }
-    }
-
-    sources.push(shuffled_sources(row, edit rng))
-  }
-
-  sources
-}
-
-// Lists each example once for each of its copies, in a random order.
-fn shuffled_sources(copies: [Size], edit rng: random.Rng) -> List<Size> {
-  claim result.size == copies.sum() and every source in result { source < copies.size }
-
-  var sources = List<Size>()
-  for example, count in copies { sources.grow_by(count, example) }
-  rng.shuffle(edit sources)
-  sources
+  swapping.improve(edit copies, merged.margins, weights, kind_count, options.max_swaps, edit rng)
+  merged.share_out(copies, edit rng)
 }
 
 // Counts the groups against each target, and returns the gaps in the targets' order.

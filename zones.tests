@@ -355,6 +355,22 @@ fn Request.misfit(self, groups: [List<Household>]) -> F64 {
   @gaps(groups).sum(gaps => gaps.sum(each => F64(each.gap * each.gap) / F64(max(each.total, 1))))
 }
 
+// Returns every town that one swap could make of this one.
+fn Request.swaps_from(self, groups: [List<Household>]) -> List<List<List<Household>>> {
+  var towns = List<List<List<Household>>>()
+  for index, each in groups {
+    for leaving in 0..each.size {
+      for entering in @examples() {
+        var other = copy groups
+        other[index][leaving] = entering
+        towns.push(other)
+      }
+    }
+  }
+
+  towns
+}
+
 test "any town is refused for the first reason that applies, and for no other" (request: Request) {
   expect refusal_of(request.examples(), request.zones(), request.areas())
     == request.expected_refusal()
@@ -393,23 +409,15 @@ test "each swap betters a town's fit, and they go on until none in any zone woul
         or request.misfit(stages[at]) < request.misfit(stages[at - 1])
     }
 
-    // One more swap takes one copy from one example, and gives it to another.
+    // As far as the totals can tell, one more swap replaces one group.
     for at in 1..4 {
-      before = mixes(towns[at - 1]).flat_map(mix => mix)
-      after = mixes(towns[at]).flat_map(mix => mix)
-      expect List.filled_by(after.size, each => (after[each] - before[each]).abs()).sum() <= 2
+      gaps = request.gaps(stages[at])
+      expect mixes(towns[at]) == mixes(towns[at - 1])
+        or request.swaps_from(stages[at - 1]).any(other => request.gaps(other) == gaps)
     }
 
     least = request.misfit(stages[4])
-    for index, groups in stages[4] {
-      for leaving in 0..groups.size {
-        for entering in request.examples() {
-          var other = copy stages[4]
-          other[index][leaving] = entering
-          expect least <= request.misfit(other) + 1e-9
-        }
-      }
-    }
+    for other in request.swaps_from(stages[4]) { expect least <= request.misfit(other) + 1e-9 }
   }
 }
 

@@ -83,9 +83,9 @@ test "a seed gives the population that was recorded" {
   blur(edit targets, edit rng)
   blurred = synthpop.synthesize(examples, targets, 10_000, edit rng)
 
-  expect checksum(agreed.sources) == 594_364_736
-  expect checksum(blurred.sources) == 547_735_741
-  expect rng.below(1_000_000) == 359_075
+  expect checksum(agreed.sources) == 90_908_885
+  expect checksum(blurred.sources) == 109_052_893
+  expect rng.below(1_000_000) == 334_451
 }
 
 // No target counts the last three zones.
@@ -100,8 +100,8 @@ test "a seed gives the town that was recorded" {
   blurred = synthpop.synthesize_town(examples, totals.zones, totals.areas, edit rng)
 
   sums = [agreed, blurred].map(town => checksum(town.zones.flat_map(each => each.sources)))
-  expect sums == [551_626_690, 853_310_677]
-  expect rng.below(1_000_000) == 126_727
+  expect sums == [699_765_505, 744_229_500]
+  expect rng.below(1_000_000) == 693_888
 }
 
 fn checksum(sources: [Size]) -> Int {
