@@ -1,6 +1,6 @@
 // What the totals can't tell apart gets its fair share, however small the place.
 
-import ./homes { Survey, all_gaps, children, rented, survey, widest, zone }
+import ./homes { Survey, all_gaps, area, children, rented, survey, widest, zone }
 
 test "light examples get their share of a small place" {
   given = Survey {
@@ -70,4 +70,14 @@ test "examples that the totals can't tell apart share their copies by their weig
   }
 
   for tally in tallies.flat_map(row => row) { expect tally.is_fair() }
+}
+
+test "a lone farm is as likely to be rented as a home in the village beside it" {
+  // The compromise is two rented homes in the ten.
+  zones = [zone(1), zone(9)]
+  areas = [area([0, 1], [rented(2), rented(3)])]
+  farms = List.filled_by(2_000, seed => Survey {}.town(zones, areas, seed).zones[0].groups[0])
+
+  // The standard error is 18.
+  expect 340 <= farms.count(farm => farm.shared == :rented) <= 460
 }
