@@ -1,6 +1,7 @@
 // What the totals can't tell apart gets its fair share, however small the place.
 
-import ./homes { Survey, all_gaps, area, children, rented, survey, widest, zone }
+import synthpop { Target }
+import ./homes { Household, Survey, all_gaps, area, children, people, rented, survey, widest, zone }
 
 test "light examples get their share of a small place" {
   given = Survey {
@@ -81,3 +82,44 @@ test "a lone farm is as likely to be rented as a home in the village beside it" 
   // The standard error is 18.
   expect 340 <= farms.count(farm => farm.shared == :rented) <= 460
 }
+
+type Few = Int where 1 <= it <= 3
+
+// The first two zones are in the same areas. The third has totals of its own, and the fourth has
+// one that every home meets.
+test "zones that the totals can't tell apart get the same mix on average" (
+  weights: [Weight; 4],
+  totals: [Dozen; 4],
+  small: Few,
+  other: Dozen,
+) {
+  given = Survey { weights: weights.map(weight => F64(weight)) }
+  sizes = [small, 2 * other, 5, small]
+  zones = [
+    zone(sizes[0]),
+    zone(sizes[1]),
+    zone(sizes[2], [rented(totals[0])]),
+    zone(sizes[3], [Target { name: "homes", total: small, counts: :groups(is_a_home) }]),
+  ]
+
+  areas = [
+    area([0, 1, 3], [children(totals[1])]),
+    area([0, 1, 2, 3], [rented(totals[2]), people(4 * totals[3])]),
+  ]
+
+  alike = [0, 1, 3]
+  var tallies = List.filled(4, List.filled(4, Tally {}))
+  for seed in 0..300 {
+    mixes = given.town(zones, areas, seed).zones.map(each => given.mix(each.sources))
+    for example in 0..4 {
+      per_home = F64(alike.sum(at => mixes[at][example])) / F64(alike.sum(at => sizes[at]))
+      for at in alike {
+        tallies[at][example].add(mixes[at][example], per_home * F64(sizes[at]))
+      }
+    }
+  }
+
+  for tally in tallies.flat_map(row => row) { expect tally.is_fair() }
+}
+
+fn is_a_home(_group: Household) -> Bool { true }
