@@ -1,11 +1,12 @@
 // Treats what the totals can't tell apart as one, and shares it out afterward.
 //
-// Examples that add the same to every total are a *kind*. Rescaling and swaps only see kinds, so
-// nothing that they do can favor a light example over its like.
+// Examples that add the same to every total are a *kind*, and zones that the same totals count are
+// a *pool*. Rescaling and swaps only see kinds and pools, so nothing that they do can favor a light
+// example or a small zone over its like.
 
 import random
 import ./fitting
-import ./margins { Margin, targets_by_zone }
+import ./margins { Margin, as_count, targets_by_zone }
 import ./rounding
 
 // Some items, numbered from 0, and sorted into classes.
@@ -15,48 +16,75 @@ type Classes { class_of: List<Size>, members: List<List<Size>> }
     items.size > 0 and every item in items { item < @class_of.size }
   }
 
-// A problem whose examples are the caller's kinds.
+// A problem whose examples are the caller's kinds, and whose zones are the caller's pools.
 pub type Merged {
   pub readonly margins: List<Margin>,
   pub readonly start: List<F64>,
   pub readonly sizes: List<Size>,
   kinds: Classes,
-  pub readonly proportions: List<F64>,  // These are for the caller's own examples.
+  pools: Classes,
+  pub readonly proportions: List<F64>,  // These two are for the caller's own examples and zones.
+  pub readonly zone_sizes: List<Size>,
 }
   claim every margin in @margins { margin.is_for(@sizes.size, @start.size) }
   claim @kinds.class_of.size == @proportions.size and @kinds.members.size == @start.size
+  claim @pools.class_of.size == @zone_sizes.size and @pools.members.size == @sizes.size
+  claim every pool, zones in @pools.members { @sizes[pool] == size_of(zones, @zone_sizes) }
 
 pub fn Merged.new(margins: [Margin], start: [F64], sizes: [Size]) -> Merged {
   proved require every margin in margins { margin.is_for(sizes.size, start.size) }
-  claim result.proportions.size == start.size and result.sizes == sizes
+  claim result.proportions.size == start.size and result.zone_sizes == sizes
 
-  kinds = kinds_for(List.filled_by(margins.size, target => Size(target)), margins, start.size)
+  // A total that counts every example alike tells nothing apart, and no mix changes its gap.
+  telling = margins.filter(margin => margin.amounts.min() != margin.amounts.max())
+  kinds = kinds_for(List.filled_by(telling.size, target => Size(target)), telling, start.size)
+  pools = Classes(targets_by_zone(telling, sizes.size))
   proportions = fitting.proportions_of(start)
   Merged {
-    margins: margins.map(margin => merge(margin, kinds)),
+    margins: telling.map(margin => merge(margin, kinds, pools)),
     start: kinds.members.map(examples => proportions_in(examples, proportions).sum(each => each)),
-    sizes,
+    sizes: pools.members.map(zones => pool_size(zones, sizes)),
     kinds,
+    pools,
     proportions,
+    zone_sizes: sizes,
   }
 }
 
-// Given each zone's copies of each kind, returns the example that each group of each zone is a copy
+// Given each pool's copies of each kind, returns the example that each group of each zone is a copy
 // of, in a random order.
 pub fn Merged.share_out(self, copies: [List<Size>], edit rng: random.Rng) -> List<List<Size>> {
   proved require copies.size == @sizes.size
-    and every zone, row in copies { row.size == @start.size and row.sum() == @sizes[zone] }
+    and every pool, row in copies { row.size == @start.size and row.sum() == @sizes[pool] }
 
-  claim result.size == @sizes.size and every zone, drawn in result {
-    drawn.size == @sizes[zone] and every source in drawn { source < @proportions.size }
+  claim result.size == @zone_sizes.size and every zone, drawn in result {
+    drawn.size == @zone_sizes[zone] and every source in drawn { source < @proportions.size }
   }
 
-  var sources = List<List<Size>>()
-  for zone, targets in targets_by_zone(@margins, @sizes.size) {
+  var sources = List.filled(@zone_sizes.size, List<Size>())
+  for pool, targets in targets_by_zone(@margins, @sizes.size) {
+    invariant sources.size == @zone_sizes.size and every zone, drawn in sources {
+      (drawn.size == @zone_sizes[zone] or @pools.class_of[zone] >= pool)
+        and every source in drawn { source < @proportions.size }
+    }
+
     // Kinds that only other zones' totals tell apart are one kind here.
     local = kinds_for(targets, @margins, @start.size)
     examples = local.members.map(kinds => @kinds.items_in(kinds))
-    sources.push(choose(local.add_up(copies[zone]), examples, @proportions, edit rng))
+    var stock = local.add_up(copies[pool])
+    zones = @pools.members[pool]
+    for at, zone in zones {
+      invariant stock.size == examples.size and stock.sum() == size_of(zones[at..], @zone_sizes)
+      invariant stock.sum() <= 1 << 56
+      invariant sources.size == @zone_sizes.size and every each, drawn in sources {
+        (drawn.size == @zone_sizes[each]
+            or (@pools.class_of[each] >= pool and not zones[..at].has(each)))
+          and every source in drawn { source < @proportions.size }
+      }
+
+      counts = rounding.take_share(edit stock, @zone_sizes[zone], edit rng)
+      sources[zone] = choose(counts, examples, @proportions, edit rng)
+    }
   }
 
   sources
@@ -108,11 +136,24 @@ fn proportions_in(examples: [Size], proportions: [F64]) -> List<F64> {
   examples.map(example => proportions[example])
 }
 
-fn merge(margin: Margin, kinds: Classes) -> Margin {
-  proved require margin.amounts.size == kinds.class_of.size
-  claim result.amounts.size == kinds.members.size and result.zones == margin.zones
+fn merge(margin: Margin, kinds: Classes, pools: Classes) -> Margin {
+  proved require margin.is_for(pools.class_of.size, kinds.class_of.size)
+  claim result.is_for(pools.members.size, kinds.members.size)
 
-  Margin { ..margin, amounts: kinds.members.map(examples => margin.amounts[examples[0]]) }
+  var zones = margin.zones.map(zone => pools.class_of[zone])
+  zones.sort()
+  zones.dedup()
+  amounts = kinds.members.map(examples => margin.amounts[examples[0]])
+  Margin { total: margin.total, amounts, zones }
+}
+
+fn pool_size(zones: [Size], sizes: [Size]) -> Size {
+  proved require every zone in zones { zone < sizes.size }
+  claim result == size_of(zones, sizes)
+
+  var size: Size = 0
+  for zone in zones { size = as_count(i128(sizes[zone]) + size) }
+  size
 }
 
 // Items whose keys are equal go in the same class.
@@ -153,3 +194,5 @@ fn Classes.add_up(self, counts: [Size]) -> List<Size> {
   for item, count in counts { sums[@class_of[item]] += count }
   sums
 }
+
+spec fn size_of(zones: [Size], sizes: [Size]) -> Int { zones.sum(zone => sizes.get(zone) else 0) }

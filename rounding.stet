@@ -43,6 +43,20 @@ pub fn round_to_copies(weights: [F64], size: Size, edit rng: random.Rng) -> List
   share_out(tickets, whole, size, edit rng)
 }
 
+// Takes `size` copies out of the stock. Each example gives its share, rounded up or down, and on
+// average the exact share itself.
+pub fn take_share(edit stock: [Size], size: Size, edit rng: random.Rng) -> List<Size> {
+  proved require size <= stock.sum() <= 1 << 56
+  claim result.size == stock.size and result.sum() == size
+  claim stock.sum() == (old stock).sum() - size
+
+  if size == 0 { return List.filled(stock.size, 0) }
+
+  taken = share_out(stock, stock.sum(), size, edit rng)
+  for example, count in taken { stock[example] -= count }
+  taken
+}
+
 // Rescaling keeps the weights positive and finite, but that's only tested, since the prover can't
 // follow `exp` and `ln`. Carrying on with a NaN would hide a bug behind a poor fit.
 pub fn unusable_weights() -> never { panic("the weights aren't shares of a positive total") }
@@ -54,15 +68,25 @@ fn share_out(tickets: [Size], whole: Size, size: Size, edit rng: random.Rng) -> 
   require whole > 0
   proved require whole == tickets.sum()
   claim result.size == tickets.size and result.sum() == size
+  claim if size <= whole {
+    every example, count in result { count <= tickets[example] }
+  }
 
   var turns = List.filled_by(tickets.size, example => (example, tickets[example]))
+  spec listed = turns
+  prove every each, held in tickets { held_by(listed, each) == held } by { held_once(listed, each) }
+
   rng.shuffle(edit turns)
+  prove every each, held in tickets { held_by(turns, each) == held }
 
   var copies = List.filled(tickets.size, Size(0)), carry = rng.below(whole)
   spec start = carry
   for at, (example, held) in turns {
     invariant 0 <= carry < whole and copies.size == tickets.size
     invariant copies.sum() * whole + carry == start + size * turns[..at].sum(turn => turn.1)
+    invariant if size <= whole {
+      every each, count in copies { count <= held_by(turns[..at], each) }
+    }
 
     due = i128(size) * held + carry
 
@@ -70,9 +94,21 @@ fn share_out(tickets: [Size], whole: Size, size: Size, edit rng: random.Rng) -> 
     prove turns.sum(turn => turn.1) == whole
     prove turns[..at].sum(turn => turn.1) + held <= whole
     prove (copies.sum() + due / whole) * whole < (size + 1) * whole
+    prove if size <= whole { due / whole <= held }
     copies[example] += Size(due / whole)
     carry = Int(due % whole)
   }
 
   copies
+}
+
+spec fn held_by(turns: [(Int, Size)], example: Int) -> Int {
+  turns.sum(turn => if turn.0 == example { Int(turn.1) } else { 0 })
+}
+
+proof fn held_once(turns: [(Int, Size)], example: Int) {
+  require every at, turn in turns { turn.0 == at }
+  claim held_by(turns, example) == if 0 <= example < turns.size { Int(turns[example].1) } else { 0 }
+
+  if turns.size > 0 { held_once(turns[..turns.size - 1], example) }
 }

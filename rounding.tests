@@ -50,3 +50,19 @@ test "a zone gets its size even if its weights are too large to add up exactly" 
   size = (1 << 56) - 1
   expect round_zone([F64(size) / 3.0; 3], size, edit rng).sum() == size
 }
+
+test "a share of a stock is each example's share, rounded up or down" (
+  held: List<u8>,
+  part: u8,
+  seed: u8,
+) {
+  var stock = held.map(count => Size(count)), rng = random.new(seed)
+  whole = stock.sum()
+  size = whole * part / 255
+  for at, count in take_share(edit stock, size, edit rng) {
+    expect count + stock[at] == held[at]
+    expect (count * whole - Int(held[at]) * size).abs() < max(whole, 1)
+  }
+
+  expect stock.sum() == whole - size
+}

@@ -176,11 +176,11 @@ fn draw(
   kind_count = merged.start.size
   weights = fitting.fit_weights(merged.margins, merged.start, merged.sizes, options.max_rounds)
   var copies = List<List<Size>>()
-  for zone, size in merged.sizes {
-    invariant copies.size == zone
+  for pool, size in merged.sizes {
+    invariant copies.size == pool
     invariant every at, row in copies { row.size == kind_count and row.sum() == merged.sizes[at] }
 
-    copies.push(rounding.round_zone(weights[zone], size, edit rng))
+    copies.push(rounding.round_zone(weights[pool], size, edit rng))
   }
 
   swapping.improve(edit copies, merged.margins, weights, kind_count, options.max_swaps, edit rng)

@@ -424,18 +424,28 @@ test "each swap betters a town's fit, and they go on until none in any zone woul
 test "a zone's weights are rounded fairly" {
   // Town's five children scale each home's weight by 2/3 for each child, in both zones.
   weights = [45.0 / 140.0, 10.0 / 70.0, 45.0 / 140.0, 15.0 / 70.0]
-  sizes: List<Size> = [3, 7]
+  pooled = [zone("Block", 3), zone("Block", 7)]
+  apart = [zone("Block", 4, [children(2)]), zone("Block", 6, [children(3)])]
+
+  // A pool is rounded as one zone, and then its zones' shares of it are rounded too.
+  (zones, roundings) = each((pooled, 2.0), (apart, 1.0))
   runs = List.filled_by(2_000, seed => {
-    zones = sizes.map(size => zone("Block", size))
     mixes(run(zones, [area("Town", [0, 1], [children(5)])], seed, Options { max_swaps: 0 }))
   })
 
-  for index, size in sizes {
-    for at, weight in weights {
-      errors = runs.map(mix => F64(mix[index][at]) - weight * F64(size))
+  if roundings > 1.0 {
+    for kind in [[0, 2][..], [1][..], [3][..]] {
+      due = 10.0 * kind.sum(at => weights[at])
+      expect runs.all(mix => (F64(kind.sum(at => mix[0][at] + mix[1][at])) - due).abs() < 1.0)
+    }
+  }
 
-      // The standard error is at most 0.012.
-      expect errors.all(error => error.abs() < 1.0)
+  for at, weight in weights {
+    for index, block in zones {
+      errors = runs.map(mix => F64(mix[index][at]) - weight * F64(block.size))
+
+      // The standard error is at most 0.014.
+      expect errors.all(error => error.abs() < roundings)
       expect (errors.sum(error => error) / 2_000.0).abs() < 0.04
     }
   }

@@ -83,9 +83,9 @@ test "a seed gives the population that was recorded" {
   blur(edit targets, edit rng)
   blurred = synthpop.synthesize(examples, targets, 10_000, edit rng)
 
-  expect checksum(agreed.sources) == 90_908_885
-  expect checksum(blurred.sources) == 109_052_893
-  expect rng.below(1_000_000) == 334_451
+  expect checksum(agreed.sources) == 478_743_181
+  expect checksum(blurred.sources) == 713_976_715
+  expect rng.below(1_000_000) == 459_691
 }
 
 // No target counts the last three zones.
@@ -100,8 +100,8 @@ test "a seed gives the town that was recorded" {
   blurred = synthpop.synthesize_town(examples, totals.zones, totals.areas, edit rng)
 
   sums = [agreed, blurred].map(town => checksum(town.zones.flat_map(each => each.sources)))
-  expect sums == [699_765_505, 744_229_500]
-  expect rng.below(1_000_000) == 693_888
+  expect sums == [56_194_493, 836_770_876]
+  expect rng.below(1_000_000) == 539_389
 }
 
 fn checksum(sources: [Size]) -> Int {

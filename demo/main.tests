@@ -10,8 +10,8 @@ test "the village meets its totals to within one child" {
     "children: 521 of 520, gap 1",
     "aged 18-64: 1290 of 1290, gap 0",
     "aged 65+: 410 of 410, gap 0",
-    "owned, ages [67, 70]",
-    "owned, ages [67, 70]",
-    "owned, ages [67, 70]",
+    "owned, ages [52, 49]",
+    "rented, ages [24]",
+    "owned, ages [52, 49]",
   ]
 }

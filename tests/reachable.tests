@@ -79,7 +79,9 @@ fn Known.totals(self) -> List<Total> {
   targets
 }
 
-test "a town of one zone fits as closely as the same place by itself" (seed: u32) {
+test "a town of one zone, or of ten alike, fits as closely as the same place by itself" (
+  seed: u32,
+) {
   var rng = random.new(seed)
   for _ in 0..10 {
     known = Known(edit rng)
@@ -87,7 +89,9 @@ test "a town of one zone fits as closely as the same place by itself" (seed: u32
     place = known.given.place(targets, size, seed)
     own = known.given.town([zone(size, targets)], [], seed)
     covered = known.given.town([zone(size)], [area([0], targets)], seed)
-    for town in [own, covered] { expect widest(all_gaps(town)) <= widest(place.gaps) + 2 }
+    tenths = List.filled_by(10, at => zone((size + at) / 10))
+    split = known.given.town(tenths, [area(first_zones(10), targets)], seed)
+    for town in [own, covered, split] { expect widest(all_gaps(town)) <= widest(place.gaps) + 2 }
   }
 }
 
