@@ -1,7 +1,9 @@
 // What the totals can't tell apart gets its fair share, however small the place.
 
-import synthpop { Target }
-import ./homes { Household, Survey, all_gaps, area, children, people, rented, survey, widest, zone }
+import synthpop { Options, Target }
+import ./homes {
+  Household, Survey, adults, all_gaps, area, children, people, rented, survey, widest, zone,
+}
 
 test "light examples get their share of a small place" {
   given = Survey {
@@ -123,3 +125,19 @@ test "zones that the totals can't tell apart get the same mix on average" (
 }
 
 fn is_a_home(_group: Household) -> Bool { true }
+
+// Its own total tells the farm apart, so it isn't pooled, and the town's totals need a few swaps.
+test "a tiny zone with a total of its own isn't changed by swaps that a large one could make" {
+  zones = [zone(2, [rented(1)]), zone(998, [rented(499)])]
+  areas = [area([0, 1], [children(520), adults(1_180), people(1_785)])]
+  changed = List.filled_by(300, seed => {
+    [before, after] = [0, Options {}.max_swaps].map(max_swaps => {
+      town = Survey {}.town(zones, areas, seed, Options { max_swaps })
+      Survey {}.mix(town.zones[0].sources)
+    }) else panic("there are two runs")
+
+    before[2] + before[3] == 1 and before != after
+  })
+
+  expect changed.count(each => each) < 10
+}
