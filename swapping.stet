@@ -65,7 +65,7 @@ pub fn improve(
 
   // Each zone's examples take turns to give up one copy, so that none is drained ahead of the
   // others. Their order also settles exact ties, so it's random: the caller's lists may be sorted.
-  turns = shuffled_turns(copies.size, example_count, edit rng)
+  turns = shuffled_turns(copies.map(row => row.sum(count => F64(count))), example_count, edit rng)
   places = places_in(turns, copies.size, example_count)
 
   // A turn searches all of the examples, so one whose turn doesn't help sits out the rest of the
@@ -124,21 +124,18 @@ pub fn improve(
   }
 }
 
-// Returns every pair of a zone and an example, in a random order.
-fn shuffled_turns(
-  zone_count: Size,
-  example_count: Size,
-  edit rng: random.Rng,
-) -> List<(Size, Size)> {
-  claim every turn in result { turn.0 < zone_count and turn.1 < example_count }
+// Returns every pair of a zone and an example, in a random order. A zone's chance to come next goes
+// by its size, or a small one would make as many swaps as a large one, and be changed far more.
+fn shuffled_turns(sizes: [F64], example_count: Size, edit rng: random.Rng) -> List<(Size, Size)> {
+  claim every turn in result { turn.0 < sizes.size and turn.1 < example_count }
 
-  var turns = List<(Size, Size)>()
-  for zone in 0..zone_count {
-    for example in 0..example_count { turns.push((zone, example)) }
+  var waits = List<(Size, Size, F64)>()
+  for zone, size in sizes {
+    for example in 0..example_count { waits.push((zone, example, -rng.float().ln() / size)) }
   }
 
-  rng.shuffle(edit turns)
-  turns
+  waits.sort_by(each => each.2)
+  waits.map(each => (each.0, each.1))
 }
 
 // Returns the place of each zone's examples among the turns.

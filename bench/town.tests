@@ -83,9 +83,9 @@ test "a seed gives the population that was recorded" {
   blur(edit targets, edit rng)
   blurred = synthpop.synthesize(examples, targets, 10_000, edit rng)
 
-  expect checksum(agreed.sources) == 478_743_181
-  expect checksum(blurred.sources) == 713_976_715
-  expect rng.below(1_000_000) == 459_691
+  expect checksum(agreed.sources) == 823_092_540
+  expect checksum(blurred.sources) == 244_140_475
+  expect rng.below(1_000_000) == 271_812
 }
 
 // No target counts the last three zones.
@@ -100,8 +100,8 @@ test "a seed gives the town that was recorded" {
   blurred = synthpop.synthesize_town(examples, totals.zones, totals.areas, edit rng)
 
   sums = [agreed, blurred].map(town => checksum(town.zones.flat_map(each => each.sources)))
-  expect sums == [56_194_493, 836_770_876]
-  expect rng.below(1_000_000) == 539_389
+  expect sums == [852_709_554, 224_234_125]
+  expect rng.below(1_000_000) == 411_246
 }
 
 fn checksum(sources: [Size]) -> Int {
