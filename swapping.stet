@@ -7,6 +7,10 @@
 import random
 import ./margins { Margin, are_places, are_targets_of, as_count, targets_by_zone, too_many_members }
 
+// When swaps are steered (see Drift), an example's weight counts as this many targets. At 1, a town
+// of 2,000 zones ends up 4 or so short of people of every age.
+const steering = 4.0
+
 // A copy of some example adds `amount` to the count of the target at this index.
 type Entry { target: Size, amount: Size }
 
@@ -369,7 +373,7 @@ fn Drift.new(copies: [List<Size>], weights: [List<F64>], example_count: Size) ->
   Drift {
     copies: List.filled_by(example_count, example => copies.sum(row => F64(row[example]))),
     weights: wanted,
-    scales: wanted.map(weight => 1.0 / max(weight, 1.0)),
+    scales: wanted.map(weight => steering / max(weight, 1.0)),
   }
 }
 

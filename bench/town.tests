@@ -100,7 +100,7 @@ test "a seed gives the town that was recorded" {
   blurred = synthpop.synthesize_town(examples, totals.zones, totals.areas, edit rng)
 
   sums = [agreed, blurred].map(town => checksum(town.zones.flat_map(each => each.sources)))
-  expect sums == [852_709_554, 224_234_125]
+  expect sums == [386_653_806, 242_747_935]
   expect rng.below(1_000_000) == 411_246
 }
 

@@ -1,5 +1,6 @@
 // Fits towns of 200 zones of 50 homes by the real clock. Each has to take under 10 seconds, even if
-// its totals conflict, and has to meet totals that agree to within 3, with or without weights.
+// its totals conflict, and has to meet totals that agree to within 3, with or without weights. A
+// town of 2,000 zones has to meet them to within 2.
 
 import random
 import synthpop
@@ -43,5 +44,9 @@ fn main() -> u8 {
     if not passes(seed, none) or not passes(seed, weights) { return 1 }
   }
 
+  var rng = random.new(1)
+  examples = town.survey(300, edit rng)
+  plan = town.plan(examples, 2_000, 50, edit rng)
+  if fit(examples, plan, edit rng, none).1 > 2 { return 1 }
   0
 }
