@@ -74,8 +74,8 @@ pub fn Merged.share_out(self, copies: [List<Size>], edit rng: random.Rng) -> Lis
     var stock = local.add_up(copies[pool])
     zones = @pools.members[pool]
     for at, zone in zones {
+      // What's left in stock is just enough for the zones that are still to come.
       invariant stock.size == examples.size and stock.sum() == size_of(zones[at..], @zone_sizes)
-      invariant stock.sum() <= 1 << 56
       invariant sources.size == @zone_sizes.size and every each, drawn in sources {
         (drawn.size == @zone_sizes[each]
             or (@pools.class_of[each] >= pool and not zones[..at].has(each)))

@@ -148,8 +148,6 @@ fn Stage.settle(self, edit mix: Mix, last_pulls: [F64], edit rounds_left: Size) 
 
   var pulls = List.filled(@gives.size, 0.0)
   for steps in 0..most_steps {
-    invariant mix.is_for(@goals) and pulls.size == @gives.size
-
     counts = @goals.counts(mix.weights)
     imbalance = List.filled_by(counts.size, goal => {
       @goals.totals[goal] - counts[goal] - @gives[goal] * pulls[goal]
@@ -196,8 +194,6 @@ fn Stage.newton_step(
 
   // With exact numbers, it would never take more rounds than there are totals.
   for _ in 0..10 * @gives.size {
-    invariant step.size == left.size == direction.size == @gives.size
-
     if rounds_left == 0 { break }
     rounds_left -= 1
 

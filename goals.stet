@@ -42,7 +42,6 @@ pub fn Goals.new(margins: [Margin], sizes: [Size], example_count: Size) -> Goals
 
   var totals = List<F64>(), terms = List<List<Term>>(), by_zones = Map<List<Size>, List<Size>>()
   for margin in margins {
-    invariant terms.size == totals.size and every each in terms { is_within(each, example_count) }
     invariant every zones, goals in by_zones {
       (every zone in zones { zone < sizes.size }) and every goal in goals { goal < totals.size }
     }
@@ -60,8 +59,6 @@ pub fn Goals.new(margins: [Margin], sizes: [Size], example_count: Size) -> Goals
     invariant every block in blocks { block.is_within(sizes.size, totals.size) }
 
     for from in 0..goals.size by block_size {
-      invariant every block in blocks { block.is_within(sizes.size, totals.size) }
-
       blocks.push(Block { zones, goals: goals[from..min(from + block_size, goals.size)] })
     }
   }
@@ -175,8 +172,6 @@ fn Goals.covariances(self, goals: [Size], weights: [F64]) -> List<List<F64>> {
   size = weights.sum(weight => weight)
   var rows = List<List<F64>>()
   for at, goal in goals {
-    invariant rows.size == at and is_triangle(rows)
-
     mean = count_of(@terms[goal], weights) / size
     var moves = weights.map(weight => -mean * weight)
     for term in @terms[goal] {

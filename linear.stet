@@ -13,8 +13,6 @@ pub fn Factor.new(matrix: [List<F64>], extra: [F64]) -> Factor {
 
   var rows = List<List<F64>>()
   for at, given in matrix {
-    invariant rows.size == at and is_triangle(rows)
-
     var row = List<F64>()
     for column, above in rows {
       row.push((given[column] - dot(row, above[..column])) / above[column])

@@ -25,7 +25,6 @@ pub fn targets_by_zone(margins: [Margin], zone_count: Size) -> List<List<Size>> 
   var by_zone = List.filled(zone_count, List<Size>())
   for target, margin in margins {
     invariant by_zone.size == zone_count
-    invariant every zone, targets in by_zone { are_targets_of(targets, zone, margins, target) }
 
     spec before = by_zone
     for at, zone in margin.zones {

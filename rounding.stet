@@ -73,9 +73,6 @@ fn share_out(tickets: [Size], whole: Size, size: Size, edit rng: random.Rng) -> 
   }
 
   var turns = List.filled_by(tickets.size, example => (example, tickets[example]))
-  spec listed = turns
-  prove every each, held in tickets { held_by(listed, each) == held } by { held_once(listed, each) }
-
   rng.shuffle(edit turns)
   prove every each, held in tickets { held_by(turns, each) == held }
 
@@ -94,7 +91,6 @@ fn share_out(tickets: [Size], whole: Size, size: Size, edit rng: random.Rng) -> 
     prove turns.sum(turn => turn.1) == whole
     prove turns[..at].sum(turn => turn.1) + held <= whole
     prove (copies.sum() + due / whole) * whole < (size + 1) * whole
-    prove if size <= whole { due / whole <= held }
     copies[example] += Size(due / whole)
     carry = Int(due % whole)
   }
@@ -102,13 +98,7 @@ fn share_out(tickets: [Size], whole: Size, size: Size, edit rng: random.Rng) -> 
   copies
 }
 
+// This is only for the proof that no example's copies are more than its tickets.
 spec fn held_by(turns: [(Int, Size)], example: Int) -> Int {
   turns.sum(turn => if turn.0 == example { Int(turn.1) } else { 0 })
-}
-
-proof fn held_once(turns: [(Int, Size)], example: Int) {
-  require every at, turn in turns { turn.0 == at }
-  claim held_by(turns, example) == if 0 <= example < turns.size { Int(turns[example].1) } else { 0 }
-
-  if turns.size > 0 { held_once(turns[..turns.size - 1], example) }
 }

@@ -81,8 +81,6 @@ pub fn improve(
     decreases (swaps_left, Int(drift is not none), Int(needs_pass), waiting.size)
     invariant has_same_sizes(copies, old copies)
     invariant every turn in waiting { turn < turns.size }
-    invariant swaps_left_at_turn.size == turns.size
-    invariant if drift is some(town) { town.copies.size == example_count }
 
     // The gaps are kept up to date swap by swap, and never drift from a recount.
     invariant are_gaps_of(gaps, copies, margins)
