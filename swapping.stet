@@ -76,7 +76,8 @@ pub fn improve(
   // pass. Otherwise a rare example with many copies to give up would wait on the others each time.
   var waiting = Deque<Size>(), swaps_left = max_swaps, needs_pass = true
   var swaps_left_at_turn = List.filled(turns.size, 0)
-  var drift = if copies.size > 1 { Drift(copies, weights, example_count) } else { none }
+  has_shared_total = margins.any(margin => margin.zones.size > 1)
+  var drift = if has_shared_total { Drift(copies, weights, example_count) } else { none }
   while swaps_left > 0 {
     decreases (swaps_left, Int(drift is not none), Int(needs_pass), waiting.size)
     invariant has_same_sizes(copies, old copies)
