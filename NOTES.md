@@ -1,11 +1,7 @@
 # Notes
 
 ## Open questions
-- Should a positive target be refused if only examples of weight 0 match it? The ticket doesn't say.
-  For now it's `:unmatched`, since a withdrawn record can't help to meet it, and rule 3 is there to
-  warn of that. The other choice is to fit the rest, and show the whole total as a gap.
-- What if every weight is 0? Rules 1 and 7 can't both be kept for a size above 0, so for now it's the
-  same as giving no examples.
+None.
 
 ## Rules that must always hold
 1. I get exactly as many groups as I asked for, in every zone.
@@ -18,6 +14,11 @@
 7. An example whose weight is 0 never appears in my population, in any zone.
 8. With no targets, each example gets its weight's share of the size, rounded up or down, and on
    average exactly that share.
+9. Zones that my totals can't tell apart get the same mix on average, whatever their sizes, and whether
+   or not the totals agree.
+10. Examples that my totals can't tell apart share their copies in proportion to their weights, on
+    average, in a place or zone of any size, and whether or not the totals agree.
+11. A town of one zone fits about as closely as the same place fitted by itself.
 
 ## Other rules
 - Every zone starts from the proportions of my weights, or from equal weights if I give none. An
@@ -26,16 +27,19 @@
 - A weight of 0, or of -0, is the same as leaving the example out, but the others keep their places.
 - Bad weights are refused ahead of all else: first a count that isn't the examples', even of an empty
   list, and then the first weight that's negative, infinite or not a number.
-- Of swaps that fit equally well, the one that's made adds the example that's furthest below its
-  rescaled weight in that zone, and of those a random one. An example's place in the list gives it no
-  advantage.
-- If a zone's rescaled weights are within 0.0001 of whole numbers in all, it gets those numbers. A zone
-  that no target counts is left to chance even then, for rule 8.
-- A town's rescaling stops early once 50 rounds have moved no zone's weights by 0.001 in all. The
-  move of an example that starts light counts for more, so that it has time to grow.
-- With several zones, swaps at first lean toward the examples that the whole town has too few of, by
-  their rescaled weights. Each still lowers the misfit, and the last look at nothing else.
-- Zones that the totals can't tell apart get the same mix on average, wherever they are in the list.
+- For rule 9, the totals can't tell two zones apart if the very same targets count both. For rule 10,
+  only the targets that count that zone matter. A target that counts every example alike tells nothing
+  apart.
+- Of swaps that fit equally well, the one that's made adds the kind that's furthest below its rescaled
+  weight in that pool, and of those a random one. An example's place in the list gives it no advantage,
+  and nor does a zone's.
+- Pools take turns to swap in a random order, in which a larger one tends to come sooner.
+- If a total counts several pools, swaps at first lean toward the kinds that the whole town has too few
+  of, by their rescaled weights. Each still lowers the misfit, and the last look at nothing else.
+- If a pool's rescaled weights are within 0.0001 of whole numbers in all, it gets those numbers.
+- Rescaling stops once each count is within about 0.000001 of its total or its compromise, or as near as
+  floats allow. If its rounds run out first, it keeps the better of its last two fits.
+- A total of more groups than the size isn't refused.
 - A group may have no members, a size may be 0, and targets, zones and areas may share a name.
 - A town may have no zones or no areas, and an area may cover nothing. A total with no groups to
   count shows its gap, and doesn't spoil the others' fit.

@@ -157,9 +157,9 @@ Town: gap 0
 
 - A weight is any finite number that's 0 or more, and only the proportions matter. A positive one
   that's under 1e-180 of the heaviest counts as that much.
-- The totals still come first, and the weights settle what they leave open, in every zone. With no
-  targets, each example gets its share of the size, rounded up or down at random. Totals that conflict
-  take many swaps, which can move the mix away from your proportions.
+- The totals still come first, and the weights settle what they leave open, in every zone, whether or
+  not the totals agree. With no targets, each example gets its share of the size, rounded up or down at
+  random. A small place can [stray from your weights](#where-the-fit-stops) to meet its totals.
 - **An example whose weight is 0 is never copied.** It's as though you'd left it out, but `sources`
   still gives places in your whole list. So a positive target that only such examples match is
   `:unmatched`, and if every weight is 0, you have no examples.
@@ -172,51 +172,71 @@ Ahead of any other refusal, both calls fail with the first of these that applies
 | `:bad_weight(place)` | A weight is negative, infinite or not a number | The first such weight's place, from 0 |
 
 ## How it fits
-1. **Rescale.** Each example has a weight, which is scaled toward each total in turn, round after
-   round. If the totals can be met, this approaches the weights that meet them and are nearest to
-   your starting weights, or without those, the most even.
-2. **Round.** Each weight is rounded up or down at random, fairly, so that the copies add up to `size`.
-3. **Swap.** A copy of one example is replaced by a copy of another for as long as that lowers the
-   sum of gap² / total. It stops where no single swap helps, which may be short of a perfect fit.
+The *misfit* is the sum of gap² / total, over the targets of all zones and areas. One place is fitted
+just as a town of one zone is.
 
-In a town, each zone has its own weights, and an area's total scales those of all its zones. A swap
-replaces one group within one zone, and the sum is over the targets of all zones and areas. The first
-swaps lean toward examples that the whole town has too few of, so that small errors don't add up.
+1. **Merge.** Examples that add the same to every total become one *kind*. Zones that the same totals
+   count become one *pool*.
+2. **Rescale.** Each pool's weights are scaled toward all of the totals at once. Of the weights whose
+   misfit is least, this finds the ones that are nearest to your starting weights, or without those,
+   the most even. So it meets the totals if they can be met, and otherwise finds their compromise.
+3. **Round.** Each weight is rounded up or down at random, fairly, so that the copies add up to the size.
+4. **Swap.** Within a pool, a copy of one kind is replaced by a copy of another for as long as that
+   lowers the misfit. A town's first swaps lean toward kinds that it has too few of, so that small
+   errors don't add up.
+5. **Share out.** A pool's copies go to its zones by their sizes, and a kind's go to its examples by
+   their weights, both rounded fairly.
+
+So **zones that your totals can't tell apart get the same mix on average,** whatever their sizes. And in
+each place or zone, **examples that its totals can't tell apart share their copies by their weights,** on
+average. Both hold whether or not the totals agree.
 
 **Read the gaps.** Totals that conflict, or that the examples can't reach, aren't refused: you get a
 compromise. It goes by gap² / total, so a gap of 10 matters more in a total of 50 than in one of 5,000.
 **A total of 0 is weighed like a total of 1, and isn't a ban.** To rule a kind of group out, leave it
 out of the examples, or give its examples a weight of 0.
 
-A compromise may lean on a few extreme examples and leave others out, and `sources` shows if it does.
-The order of the targets affects which, or in a town the random numbers. Totals that can be met may
-still be missed if a few examples range from one member to thousands, since rescaling is then slow.
-Raise `max_rounds` for those.
+### Where the fit stops
+- **Totals that can be met may be missed by a little.** Swaps stop where no single one helps, though
+  two together might. Gaps of 1 or 2 are usual. They can reach 10 or so if very large groups, such as
+  care homes, are spread over many zones with totals of their own, or if many areas overlap.
+- **Whole copies don't always keep to the weights of examples that the totals can tell apart.** A swap
+  adds whichever kind fits best, however light. That matters in a small place with many totals. With 35
+  totals, light examples that were due 1% of the homes got 17% of 50 homes, 3% of 500 and 1% of 10,000.
+  No gap shows this, so count `sources`. `max_swaps: 0` keeps to the rescaled weights, for wider gaps.
+- **A total of its own tells a zone apart,** even one that's in proportion to its neighbors'. It still
+  takes its share of a compromise, but only to within a few homes. And if just one of an area's zones
+  has no total for something, that zone takes up all that it can of the area's difference.
+- **A compromise may lean on a few extreme examples** and leave others out. `sources` shows if it does.
+- **Rescaling can stop short.** A place takes dozens of rounds, and a town of nested areas hundreds. But
+  hundreds of overlapping areas can use all 10,000, and leave the rest to swaps, so raise `max_rounds`
+  for those. It also stops when a float runs out of digits, as it may for totals in the hundreds of
+  millions from groups of thousands.
 
+### How long it takes
 bench/main.stet times a made-up town with 35 targets. On one core:
 
 | Examples | Households | Totals that agree | Totals each off by up to 5% |
 |-:|-:|-:|-:|
-| 300 | 10,000 | 0.03 s, no gap over 1 | 0.1 s |
-| 300 | 1,000,000 | 0.7 s, no gap over 1 | 1.2 s |
-| 5,000 | 100,000 | 0.7 s, no gap over 1 | 3.5 s |
+| 300 | 10,000 | 0.01 s, no gap over 1 | 0.01 s |
+| 300 | 1,000,000 | 0.6 s, no gap over 1 | 0.6 s |
+| 5,000 | 100,000 | 0.2 s, no gap over 1 | 0.5 s |
 
-The time for swaps grows with the square of the number of examples: 40,000 take about 50 s.
+The time for swaps grows with the square of the number of kinds: 40,000 examples take about 5 s.
 
 It also times towns of zones, from 300 examples. Each zone has 7 totals for tenure and size, each
 district of 20 zones has 5 for income, and the town has 18 for age by sex.
 
 | Zones | Homes in each | Totals that agree | Totals each off by up to 5% |
 |-:|-:|-:|-:|
-| 200 | 50 | 0.7 s, no gap over 1 | 2.5 s |
-| 200 | 5,000 | 2 s, no gap over 1 | 3 s |
-| 2,000 | 50 | 12 s, no gap over 4 | 60 s |
+| 200 | 50 | 0.3 s, no gap over 1 | 0.6 s |
+| 200 | 5,000 | 1 s, no gap over 1 | 1.2 s |
+| 2,000 | 50 | 7 s, no gap over 2 | 18 s |
 
 Time and memory grow at least as the zones times the examples, and the 2,000 zones take about 180 MB.
-When totals conflict, rescaling may use all of its rounds: `max_rounds: 1_000` cuts the 60 s to about 20.
 
-Starting weights, of which the heaviest is a few hundred times the lightest, give similar gaps in all
-of these cases, and take up to twice as long.
+Starting weights, of which the heaviest is a few hundred times the lightest, give similar gaps and
+times in all of these cases.
 
 ## What's proved
 These hold for every call that ends without a panic, with or without weights:
@@ -239,10 +259,10 @@ And these hold for every call:
 - It comes to an end, if your targets' tests do. That doesn't say how soon.
 - It reads no clock, file or other source of chance, so its answer depends only on its arguments.
 
-**Where the proofs stop.** They don't say that the population comes close to your totals, or that it
-follows your weights above 0. Rescaling, fair rounding and the choice of swaps are
-[only tested](#whats-only-tested). A poor fit always shows in the gaps, but a mix that has strayed from
-your weights may not, so count `sources` to check that.
+**Where the proofs stop.** They don't say that the population comes close to your totals, that it
+follows your weights above 0, or that zones get their fair shares. Merging, rescaling, fair rounding and
+the choice of swaps are [only tested](#whats-only-tested). A poor fit always shows in the gaps, but a
+mix that has strayed may not, so count `sources` to check that.
 
 The prover checks the code for one choice of types at a time, and here each call is checked for one or
 a few sample choices. The fitting works on plain numbers, so its proofs hold for any types. To have a
@@ -257,19 +277,22 @@ A call panics if one of these fails:
 It also panics if one of your own tests does, or if the population doesn't fit in memory.
 
 ## What's only tested
-- How close the fit is: on small cases with known answers, on the town of 10,000, and on towns of 200
-  zones, which also have to take under 10 seconds.
-- That rounding is fair and moves each weight by less than one copy, that an example which is listed
+- How close the fit is: on small cases with known answers, on drawn surveys whose totals can be met, on
+  the town of 10,000, on one of 2,000 zones, and on towns of 200, which also have to take under 10 seconds.
+- That no weights have a lower misfit than the rescaled ones, and that a town of one zone fits as closely
+  as the same place by itself.
+- That zones which the totals can't tell apart get the same mix on average, and that such examples share
+  their copies by their weights. Also that a small zone takes its share of a compromise.
+- That each rounding is fair and moves a share by less than one copy, that an example which is listed
   twice starts with twice the weight, and that the groups come in a random order.
-- That starting weights settle what the totals leave open, and that with no targets each example gets
-  its share, rounded up or down and fair on average. Shares are floats, good to about 15 digits of the
-  size.
+- That starting weights settle what the totals or their compromise leave open, and that with no targets
+  each example gets its share, rounded up or down and fair on average. Shares are floats, good to about
+  15 digits of the size.
 - That equal weights give the same population as none, and a weight of 0 the same as no example.
 - That swaps never make the fit worse, and by default go on until no single swap would better it by
   more than a float's rounding error. Also how ties between swaps are settled.
 - That neither an example's place in the list nor a zone's makes a difference to its chances.
 - That a total with no groups to count doesn't spoil the others' fit.
-- That a seed gives `synthesize` the same population as before there were zones, and `synthesize_town`
-  the same as before there were weights.
+- That a seed gives the population and the town that were recorded for it.
 - That `max_rounds` and `max_swaps` limit the work, and that swaps stay quick when only a few
   examples can make them.
