@@ -1,4 +1,5 @@
-fn margin(total: Size, take amounts: List<Size>) -> Margin { Margin { total, amounts } }
+import ./margins { across, margin }
+import ./tests/ranges { UpTo3 }
 
 fn place_weights(margins: [Margin], start: [F64], size: Size, max_rounds: Size) -> List<F64> {
   fit_weights(margins.map(each => Margin { ..each, zones: [0] }), start, [size], max_rounds)[0]
@@ -64,10 +65,6 @@ test "the weights stay usable for the most extreme totals, groups and sizes" {
       expect (weights.sum(weight => weight) / F64(size) - 1.0).abs() < 1e-9
     }
   }
-}
-
-fn across(take zones: List<Size>, total: Size, take amounts: List<Size>) -> Margin {
-  Margin { total, amounts, zones }
 }
 
 fn zone_weights(
@@ -162,10 +159,8 @@ test "examples keep their proportions even if totals of zero rule them all out" 
   expect are_near(weights.flat_map(row => row), [1.0, 3.0, 2.0, 6.0, 3.0, 9.0])
 }
 
-type Few = Int where 0 <= it <= 3
-
 test "whatever the totals, two examples that they can't tell apart keep their proportions" (
-  rows: List<(Few, [Few; 2])>,
+  rows: List<(UpTo3, [UpTo3; 2])>,
   parts: [u16; 3],
 ) {
   start = parts.map(part => F64(part) + 0.5)
@@ -206,7 +201,7 @@ test "totals of zero that conflict are settled even in a vast place" {
 
 // The misfit is convex, so it's least when no weight would be better spent on another example.
 test "whatever the totals, no weights have a lower misfit" (
-  rows: List<([Bool; 3], u8, [Few; 4])>,
+  rows: List<([Bool; 3], u8, [UpTo3; 4])>,
   parts: [u16; 4],
   sizes: [u8; 3],
 ) {

@@ -1,6 +1,5 @@
-fn across(take zones: List<Size>, total: Size, take amounts: List<Size>) -> Margin {
-  Margin { total, amounts, zones }
-}
+import ./margins { across }
+import ./tests/ranges { UpTo3 }
 
 test "each total counts just its own zones, and one with only empty zones is left out" {
   margins = [across([0, 2], 7, [1, 3]), across([1], 8, [1, 0]), across([1, 2], 9, [0, 2])]
@@ -8,8 +7,6 @@ test "each total counts just its own zones, and one with only empty zones is lef
   expect goals.totals == [7.0, 9.0]
   expect goals.counts([[1.0, 2.0], [0.0, 0.0], [10.0, 20.0]]) == [77.0, 40.0]
 }
-
-type Few = Int where 0 <= it <= 3
 
 // This follows the words at the top of goals.stet.
 fn pulled(margins: [Margin], pulls: [F64], zone: Size, weights: [F64]) -> List<F64> {
@@ -23,7 +20,7 @@ fn pulled(margins: [Margin], pulls: [F64], zone: Size, weights: [F64]) -> List<F
 }
 
 test "the response is how far small pulls move the counts" (
-  amounts: [[Few; 3]; 3],
+  amounts: [[UpTo3; 3]; 3],
   given: [i8; 3],
 ) {
   covers: List<List<Size>> = [[0], [0, 1], [0, 1]]
@@ -40,7 +37,7 @@ test "the response is how far small pulls move the counts" (
 }
 
 test "for one place, the estimate finds the very pulls that made a response" (
-  amounts: [[Few; 3]; 4],
+  amounts: [[UpTo3; 3]; 4],
   given: [i8; 4],
 ) {
   goals = Goals(amounts.map(row => across([0], 1, row.map(amount => Size(amount)))), [6], 3)

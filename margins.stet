@@ -2,7 +2,7 @@
 
 // One target: its total, how much a copy of each example adds to its count, and the zones whose
 // copies it counts. A place that's fitted by itself is zone 0.
-pub data Margin { total: Size, amounts: List<Size>, zones: List<Size> = [0] }
+pub data Margin { total: Size, amounts: List<Size>, zones: List<Size> }
 
 // The margin has an amount for each example, and lists zones that exist, each once and in order.
 pub spec fn Margin.is_for(self, zone_count: Int, example_count: Int) -> Bool {

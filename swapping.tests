@@ -1,6 +1,7 @@
-const no_limit = 1 << 56
+import ./margins { across, margin }
+import ./tests/ranges { UpTo4, UpTo60 }
 
-fn margin(total: Size, take amounts: List<Size>) -> Margin { Margin { total, amounts } }
+const no_limit = 1 << 56
 
 fn improved(
   start: [Size],
@@ -52,12 +53,9 @@ test "examples that look alike to the targets share the swaps" {
     == [2, 2, 2, 2, 2]
 }
 
-type Few = Int where 0 <= it <= 4
-type Dozens = Int where 0 <= it <= 60
-
 test "the fit is never worse, and no single swap would better it" (
-  start: [Few; 5],
-  rows: List<(Dozens, [Few; 5])>,
+  start: [UpTo4; 5],
+  rows: List<(UpTo60, [UpTo4; 5])>,
   seed: u8,
 ) {
   margins = rows.map(((total, amounts)) => margin(total, amounts.map(amount => Size(amount))))
@@ -134,34 +132,31 @@ test "a rounding error doesn't pass for a gain, which could send swaps round in 
 }
 
 test "a swap is made in a zone that the target counts, and nowhere else" {
-  margins = [Margin { total: 3, amounts: [0, 1], zones: [1] }]
+  margins = [across([1], 3, [0, 1])]
   expect improved_zones([[5, 0], [5, 0], [5, 0]], margins) == [[5, 0], [2, 3], [5, 0]]
 }
 
 test "a total for several zones is met by the one that's free to change" {
-  margins = [
-    Margin { total: 1, amounts: [0, 1], zones: [0] },
-    Margin { total: 5, amounts: [0, 1], zones: [0, 1] },
-  ]
+  margins = [across([0], 1, [0, 1]), across([0, 1], 5, [0, 1])]
 
   expect improved_zones([[8, 1], [9, 0]], margins, seed: each(1..=5)) == [[8, 1], [5, 4]]
 }
 
 test "the limit on swaps is for all of the zones together" {
-  margins = [Margin { total: 20, amounts: [0, 1], zones: [0, 1] }]
+  margins = [across([0, 1], 20, [0, 1])]
   swapped = improved_zones([[10, 0], [10, 0]], margins, max_swaps: 6).map(row => row[1])
   expect swapped.sum() == 6 and swapped.all(count => count >= 2)
 }
 
 test "each zone's own weights settle its ties" {
   var copies: List<List<Size>> = [[1, 0, 0], [1, 0, 0]], rng = random.new(each(1..=5))
-  margins = [Margin { total: 2, amounts: [0, 1, 1], zones: [0, 1] }]
+  margins = [across([0, 1], 2, [0, 1, 1])]
   improve(edit copies, margins, [[0.0, 1.0, 0.0], [0.0, 0.0, 1.0]], 3, no_limit, edit rng)
   expect copies == [[0, 1, 0], [0, 0, 1]]
 }
 
 test "any zone is as likely to make a swap that only one of them can" {
-  margins = [Margin { total: 1, amounts: [0, 1], zones: [0, 1, 2] }]
+  margins = [across([0, 1, 2], 1, [0, 1])]
   outcomes =
     List.filled_by(900, seed => improved_zones(List.filled(3, [1, 0]), margins, seed: seed))
 
@@ -171,10 +166,7 @@ test "any zone is as likely to make a swap that only one of them can" {
 
 test "a town's swaps first add the example that the whole town is short of" {
   // Either example meets the first total. The second is a little better for the other total.
-  margins = [
-    Margin { total: 1, amounts: [0, 1, 1], zones: [0] },
-    Margin { total: 100, amounts: [0, 1, 0], zones: [0, 1] },
-  ]
+  margins = [across([0], 1, [0, 1, 1]), across([0, 1], 100, [0, 1, 0])]
 
   var copies: List<List<Size>> = [[1, 0, 0], [0, 1, 0]], rng = random.new(each(1..=3))
   improve(edit copies, margins, [[0.0, 0.5, 0.5], [0.0, 0.5, 0.5]], 3, 1, edit rng)

@@ -1,4 +1,5 @@
 import random
+import ./tests/ranges { UpTo3, UpTo60 }
 
 type Tenure = owned | rented
 type Household = Group<Tenure, u8>  // A member is just an age.
@@ -224,16 +225,14 @@ fn misfit(copies: [Int], examples: [Household], asks: [Ask]) -> F64 {
   })
 }
 
-type Few = Int where 0 <= it <= 3
-type Dozens = Int where 0 <= it <= 60
-type Decades = List<Few> where it.size <= 4
+type Decades = List<UpTo3> where it.size <= 4
 
 // The inputs are small and overlap, so that most totals matter and many conflict.
 test "swaps never make a population's fit worse, and by default go on until none would help" (
   homes: [(Tenure, Decades); 4],
-  totals: [Dozens; 4],
-  size: Dozens,
-  max_rounds: Few,
+  totals: [UpTo60; 4],
+  size: UpTo60,
+  max_rounds: UpTo3,
   seed: u8,
 ) {
   examples = homes.map(((tenure, decades)) => household(tenure, decades.map(each => u8(each * 10))))
@@ -378,9 +377,9 @@ test "the first homes of a survey aren't copied more than the last" {
 // place.
 test "an example's place in the list makes no difference to its chances" (
   homes: [(Tenure, Decades); 3],
-  totals: [Few; 3],
-  size: Few,
-  max_rounds: Few,
+  totals: [UpTo3; 3],
+  size: UpTo3,
+  max_rounds: UpTo3,
 ) {
   half = homes.map(((tenure, decades)) => household(tenure, decades.map(each => u8(each * 10))))
   examples = half + half.reversed()

@@ -1,4 +1,5 @@
 import random
+import ./tests/ranges { UpTo60 }
 
 type Tenure = owned | rented
 type Household = Group<Tenure, Int>  // A member is just an age.
@@ -152,8 +153,6 @@ test "with every example withdrawn, only an empty population can be made" {
   expect run([0.0; 4], [], 1) fails Refusal.no_examples
 }
 
-type Dozens = Int where 0 <= it <= 60
-
 test "with no targets, each example gets its share, rounded up or down" (
   parts: [u16; 4],
   size: u8,
@@ -170,8 +169,8 @@ test "with no targets, each example gets its share, rounded up or down" (
 }
 
 test "equal weights are the same as none, and a weight of 0 is the same as no example" (
-  totals: [Dozens; 2],
-  size: Dozens,
+  totals: [UpTo60; 2],
+  size: UpTo60,
   seed: u8,
 ) {
   withdrawn = each(0..4)
@@ -218,8 +217,8 @@ test "a town is refused as though its withdrawn examples weren't there" {
 }
 
 test "in a town too, equal weights are the same as none, and 0 is the same as no example" (
-  totals: [Dozens; 3],
-  sizes: [Dozens; 2],
+  totals: [UpTo60; 3],
+  sizes: [UpTo60; 2],
   seed: u8,
 ) {
   withdrawn = each(0..4)

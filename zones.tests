@@ -1,4 +1,5 @@
 import random
+import ./tests/ranges { UpTo3, UpTo30 }
 
 type Tenure = owned | rented
 type Household = Group<Tenure, Int>  // A member is just an age.
@@ -233,15 +234,13 @@ test "the limits on rounds and swaps are for the whole town" {
 
 // The rest compare generated towns with a model that's written from the ticket's words. The numbers
 // are small, so that areas overlap, zones are often empty and many totals conflict.
-type Few = Int where 0 <= it <= 3
-type Dozens = Int where 0 <= it <= 30
-type Decades = List<Few> where it.size <= 3
-type Ask = rented(Dozens) | aged(Few, Dozens)
+type Decades = List<UpTo3> where it.size <= 3
+type Ask = rented(UpTo30) | aged(UpTo3, UpTo30)
 type Asks = List<Ask> where it.size <= 3
 type Place = Int where -1 <= it <= 4
 type Places = List<Place> where it.size <= 4
 type Homes = List<(Tenure, Decades)> where it.size <= 4
-type ZoneAsks = List<(Few, Asks)> where it.size <= 4
+type ZoneAsks = List<(UpTo3, Asks)> where it.size <= 4
 type AreaAsks = List<(Places, Asks)> where it.size <= 3
 
 fn Ask.target(self) -> Total {
@@ -393,7 +392,7 @@ test "any town gets true copies and true gaps" (wanted: Request, seed: u8) {
 
 test "each swap betters a town's fit, and they go on until none in any zone would" (
   wanted: Request,
-  max_rounds: Few,
+  max_rounds: UpTo3,
   seed: u8,
 ) {
   request = wanted.mended()
@@ -471,11 +470,11 @@ fn expect_no_lead(leads: [Int]) {
 // differs by its place, and by the order in which its totals are listed.
 test "neither a zone's place in the list nor an example's makes a difference to its chances" (
   homes: [(Tenure, Decades); 2],
-  size: Few,
+  size: UpTo3,
   own: Asks,
   pair: Asks,
   whole: Asks,
-  max_rounds: Few,
+  max_rounds: UpTo3,
 ) {
   half = homes.map(each => each)
   request = Request {

@@ -4,6 +4,7 @@ import synthpop { Options, Target }
 import ./homes {
   Household, Survey, adults, all_gaps, area, children, people, rented, survey, widest, zone,
 }
+import ./ranges { OneTo100, OneTo3, UpTo12 }
 
 test "light examples get their share of a small place" {
   given = Survey {
@@ -27,9 +28,6 @@ test "light examples get their share of a small place" {
   expect 50 <= in_places <= 150 and 50 <= in_towns <= 150
 }
 
-type Weight = Int where 1 <= it <= 100
-type Dozen = Int where 0 <= it <= 12
-
 // Adds up, over many runs, what something got and what its share was.
 type Tally { got: F64 = 0.0, due: F64 = 0.0, variance: F64 = 0.0 }
 
@@ -46,9 +44,9 @@ fn Tally.is_fair(self) -> Bool { (@got - @due).abs() <= 7.0 * @variance.sqrt() +
 // twice, so each example has a twin. The second zone's total can't tell A from B either, or C from
 // D.
 test "examples that the totals can't tell apart share their copies by their weights" (
-  weights: [Weight; 4],
-  copies: [Dozen; 4],
-  excess: Dozen,
+  weights: [OneTo100; 4],
+  copies: [UpTo12; 4],
+  excess: UpTo12,
 ) {
   start = List.filled(4, 1_000.0) + weights.map(weight => F64(weight))
   given = Survey { examples: survey() + survey(), weights: start }
@@ -85,15 +83,13 @@ test "a lone farm is as likely to be rented as a home in the village beside it" 
   expect 340 <= farms.count(farm => farm.shared == :rented) <= 460
 }
 
-type Few = Int where 1 <= it <= 3
-
 // The first two zones are in the same areas. The third has totals of its own, and the fourth has
 // one that every home meets.
 test "zones that the totals can't tell apart get the same mix on average" (
-  weights: [Weight; 4],
-  totals: [Dozen; 4],
-  small: Few,
-  other: Dozen,
+  weights: [OneTo100; 4],
+  totals: [UpTo12; 4],
+  small: OneTo3,
+  other: UpTo12,
 ) {
   given = Survey { weights: weights.map(weight => F64(weight)) }
   sizes = [small, 2 * other, 5, small]

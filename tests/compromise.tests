@@ -1,6 +1,7 @@
 // When totals conflict, the compromise is shared as fairly as totals that agree would be.
 
 import ./homes { Survey, adults, all_gaps, area, children, people, rented, zone }
+import ./ranges { OneTo100, OneTo30 }
 
 fn expect_within(slack: Int, numbers: [Int], expected: [Int]) {
   expect numbers.size == expected.size
@@ -31,13 +32,12 @@ test "the weights settle what's left open when zones conflict with their town" {
 
 // A total is this many percent off.
 type Error = Int where -10 <= it <= 10
-type Weight = Int where 1 <= it <= 100
 
 fn off_by(error: Error, total: Size) -> Size { total * (100 + error) / 100 }
 
 // These totals tell all four examples apart, and still leave one choice open.
 test "totals that conflict give the same mix as asking for their compromise" (
-  weights: [Weight; 4],
+  weights: [OneTo100; 4],
   errors: [Error; 4],
   seed: u8,
 ) {
@@ -96,13 +96,11 @@ test "small zones get their share of the rented homes when areas conflict" {
   }
 }
 
-type Tens = Int where 1 <= it <= 30
-
 // The zones have no totals of their own, or ones that are in proportion to their sizes.
 test "each zone takes its share of a compromise, in proportion to its size" (
-  weights: [Weight; 4],
+  weights: [OneTo100; 4],
   errors: [Error; 3],
-  tens: [Tens; 2],
+  tens: [OneTo30; 2],
   has_own: Bool,
   seed: u8,
 ) {
