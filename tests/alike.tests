@@ -2,7 +2,8 @@
 
 import synthpop { Options, Target }
 import ./homes {
-  Household, Survey, adults, all_gaps, area, children, people, rented, survey, widest, zone,
+  Household, Survey, adults, area, children, people, place_gaps, rented, survey, town_gaps, widest,
+  zone,
 }
 import ./ranges { OneTo100, OneTo3, UpTo12 }
 
@@ -18,7 +19,7 @@ test "light examples get their share of a small place" {
     place = given.place(targets, 100, seed)
     town = given.town([zone(100, targets)], [], seed)
     if seed < 100 {
-      expect widest(place.gaps) == 0 and widest(all_gaps(town)) == 0
+      expect widest(place_gaps(place)) == 0 and widest(town_gaps(town)) == 0
     }
 
     in_places += place.sources.count(source => source >= 4)
@@ -108,7 +109,7 @@ test "zones that the totals can't tell apart get the same mix on average" (
   alike = [0, 1, 3]
   var tallies = List.filled(4, List.filled(4, Tally {}))
   for seed in 0..300 {
-    mixes = given.town(zones, areas, seed).zones.map(each => given.mix(each.sources))
+    mixes = given.mixes(given.town(zones, areas, seed))
     for example in 0..4 {
       per_home = F64(alike.sum(at => mixes[at][example])) / F64(alike.sum(at => sizes[at]))
       for at in alike {

@@ -1,12 +1,7 @@
 // When totals conflict, the compromise is shared as fairly as totals that agree would be.
 
-import ./homes { Survey, adults, all_gaps, area, children, people, rented, zone }
+import ./homes { Survey, adults, area, children, expect_within, people, rented, town_gaps, zone }
 import ./ranges { OneTo100, OneTo30 }
-
-fn expect_within(slack: Int, numbers: [Int], expected: [Int]) {
-  expect numbers.size == expected.size
-  for at, number in numbers { expect (number - expected[at]).abs() <= slack }
-}
 
 test "the weights settle what two totals of rented homes leave open, in either order" {
   set_time_limit(120s)
@@ -92,7 +87,7 @@ test "small zones get their share of the rented homes when areas conflict" {
     town = Survey {}.town(zones, areas, seed)
     renters = town.zones.map(each => each.groups.count(group => group.shared == :rented))
     expect 6 <= renters[0] <= 10 and 79 <= renters[1] <= 85
-    expect_within(2, all_gaps(town).map(each => each.gap), [49, 49, -102])
+    expect_within(2, town_gaps(town), [49, 49, -102])
   }
 }
 

@@ -1,4 +1,7 @@
 // The homes, totals and calls that the tests in this folder share.
+//
+// Every test of the public calls is in this folder, and sees only what a user would. A .tests file
+// beside a module tests that module's own functions.
 
 import random
 import synthpop { Area, Group, Options, Population, Target, Town, Zone }
@@ -17,26 +20,36 @@ pub fn survey() -> List<Household> {
 }
 
 fn is_rented(group: Household) -> Bool { group.shared == :rented }
-fn is_alone(group: Household) -> Bool { group.members.size == 1 }
+fn has_size(group: Household, size: Size) -> Bool { group.members.size == size }
 fn is_aged(age: Int, from: Int, to: Int) -> Bool { from <= age <= to }
 
 pub fn rented(total: Size) -> Total { Target { name: "rented", total, counts: :groups(is_rented) } }
-pub fn alone(total: Size) -> Total { Target { name: "alone", total, counts: :groups(is_alone) } }
+
+pub fn homes_of(size: Size, total: Size) -> Total {
+  Target { name: "homes of {size}", total, counts: :groups(has_size(_, size)) }
+}
 
 pub fn aged(from: Int, to: Int, total: Size) -> Total {
   Target { name: "aged {from} to {to}", total, counts: :members(is_aged(_, from, to)) }
 }
 
-pub fn children(total: Size) -> Total { aged(0, 17, total) }
+pub fn children(total: Size) -> Total { Target { ..aged(0, 17, total), name: "children" } }
 pub fn adults(total: Size) -> Total { aged(18, 200, total) }
 pub fn people(total: Size) -> Total { aged(0, 200, total) }
 
-pub fn zone(size: Size, take targets: List<Total> = []) -> Zone<Tenure, Int> {
-  Zone { name: "Zone", size, targets }
+// Nobody in the survey is this old.
+pub fn very_old(total: Size) -> Total { aged(90, 200, total) }
+
+pub fn zone(size: Size, take targets: List<Total> = [], name: Str = "Zone") -> Zone<Tenure, Int> {
+  Zone { name, size, targets }
 }
 
-pub fn area(take zones: List<Int>, take targets: List<Total>) -> Area<Tenure, Int> {
-  Area { name: "Area", zones, targets }
+pub fn area(
+  take zones: List<Int>,
+  take targets: List<Total> = [],
+  name: Str = "Area",
+) -> Area<Tenure, Int> {
+  Area { name, zones, targets }
 }
 
 pub fn first_zones(count: Size) -> List<Int> { List.filled_by(count, place => place) }
@@ -48,7 +61,7 @@ pub fn Survey.place(
   self,
   targets: [Total],
   size: Size,
-  seed: Int,
+  seed: Int = 1,
   options: Options = Options {},
 ) -> Population<Tenure, Int> {
   var rng = random.new(seed)
@@ -59,8 +72,8 @@ pub fn Survey.place(
 pub fn Survey.town(
   self,
   zones: [Zone<Tenure, Int>],
-  areas: [Area<Tenure, Int>],
-  seed: Int,
+  areas: [Area<Tenure, Int>] = [],
+  seed: Int = 1,
   options: Options = Options {},
 ) -> Town<Tenure, Int> {
   var rng = random.new(seed)
@@ -77,9 +90,33 @@ pub fn Survey.mix(self, sources: [Size]) -> List<Int> {
   copies
 }
 
-// Returns the zones' gaps, and then the areas'.
-pub fn all_gaps(town: Town<Tenure, Int>) -> List<synthpop.Gap> {
-  town.zones.flat_map(each => each.gaps) + town.areas.flat_map(each => each.gaps)
+// Fits one place, and returns its mix.
+pub fn Survey.place_mix(
+  self,
+  targets: [Total],
+  size: Size,
+  seed: Int = 1,
+  options: Options = Options {},
+) -> List<Int> {
+  @mix(@place(targets, size, seed, options).sources)
 }
 
-pub fn widest(gaps: [synthpop.Gap]) -> Int { gaps.map(each => each.gap.abs()).max() else 0 }
+// Returns each zone's mix.
+pub fn Survey.mixes(self, town: Town<Tenure, Int>) -> List<List<Int>> {
+  town.zones.map(each => @mix(each.sources))
+}
+
+pub fn place_gaps(place: Population<Tenure, Int>) -> List<Int> { place.gaps.map(each => each.gap) }
+
+// Returns the zones' gaps, and then the areas'.
+pub fn town_gaps(town: Town<Tenure, Int>) -> List<Int> {
+  gaps = town.zones.flat_map(each => each.gaps) + town.areas.flat_map(each => each.gaps)
+  gaps.map(each => each.gap)
+}
+
+pub fn widest(gaps: [Int]) -> Int { gaps.map(gap => gap.abs()).max() else 0 }
+
+pub fn expect_within(slack: Int, numbers: [Int], expected: [Int]) {
+  expect numbers.size == expected.size
+  for at, number in numbers { expect (number - expected[at]).abs() <= slack }
+}

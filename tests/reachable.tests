@@ -3,8 +3,8 @@
 import random
 import synthpop { Options }
 import ./homes {
-  Household, Survey, Total, aged, all_gaps, alone, area, children, first_zones, home, people,
-  rented, survey, widest, zone,
+  Household, Survey, Total, aged, area, children, first_zones, home, homes_of, people, place_gaps,
+  rented, survey, town_gaps, widest, zone,
 }
 
 test "a town keeps its care homes" {
@@ -12,15 +12,15 @@ test "a town keeps its care homes" {
 
   // Only 100, 4,000, 4,000, 1,895 and 5 copies meet these.
   given = Survey { examples: survey() + [home(:owned, List.filled(40, 80))] }
-  targets = [rented(5_895), people(24_090), aged(65, 200, 300), alone(4_100)]
+  targets = [rented(5_895), people(24_090), aged(65, 200, 300), homes_of(1, 4_100)]
   for seed in 0..100 {
     whole = given.town([zone(10_000, targets)], [], seed)
     expect given.mix(whole.zones[0].sources)[4] == 5
-    expect widest(all_gaps(whole)) <= 2
+    expect widest(town_gaps(whole)) <= 2
 
     split = given.town(List.filled(10, zone(1_000)), [area(first_zones(10), targets)], seed)
     expect split.zones.sum(each => given.mix(each.sources)[4]) == 5
-    expect widest(all_gaps(split)) <= 5
+    expect widest(town_gaps(split)) <= 5
   }
 }
 
@@ -36,10 +36,10 @@ test "a town meets totals that are far from its weights" {
 
   (given, targets) = cases[each(0, 1)]
   for seed in 0..100 {
-    expect widest(all_gaps(given.town([zone(10_000, targets)], [], seed))) <= 2
+    expect widest(town_gaps(given.town([zone(10_000, targets)], [], seed))) <= 2
 
     split = given.town(List.filled(10, zone(1_000)), [area(first_zones(10), targets)], seed)
-    expect widest(all_gaps(split)) <= 5
+    expect widest(town_gaps(split)) <= 5
   }
 }
 
@@ -91,7 +91,9 @@ test "a town of one zone, or of ten alike, fits as closely as the same place by 
     covered = known.given.town([zone(size)], [area([0], targets)], seed)
     tenths = List.filled_by(10, at => zone((size + at) / 10))
     split = known.given.town(tenths, [area(first_zones(10), targets)], seed)
-    for town in [own, covered, split] { expect widest(all_gaps(town)) <= widest(place.gaps) + 2 }
+    for town in [own, covered, split] {
+      expect widest(town_gaps(town)) <= widest(place_gaps(place)) + 2
+    }
   }
 }
 
@@ -109,8 +111,8 @@ test "ordinary homes meet their totals within the default limits" {
   given = each(Survey { examples }, Survey { examples, weights: [1.0, 100.0, 1.0, 1.0] })
   targets = [people(30_660), rented(260), children(1_500)]
   for seed in 0..100 {
-    expect widest(given.place(targets, 10_000, seed).gaps) <= 2
-    expect widest(all_gaps(given.town([zone(10_000, targets)], [], seed))) <= 2
+    expect widest(place_gaps(given.place(targets, 10_000, seed))) <= 2
+    expect widest(town_gaps(given.town([zone(10_000, targets)], [], seed))) <= 2
   }
 }
 
