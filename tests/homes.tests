@@ -120,3 +120,9 @@ pub fn expect_within(slack: Int, numbers: [Int], expected: [Int]) {
   expect numbers.size == expected.size
   for at, number in numbers { expect (number - expected[at]).abs() <= slack }
 }
+
+// Each lead is how far one of two twins was ahead in a run. If either is as likely to lead, this
+// fails less than once in 30 million (by Hoeffding).
+pub fn expect_no_lead(leads: [Int]) {
+  expect leads.sum().pow(2) <= 36 * leads.sum(lead => lead * lead)
+}

@@ -1,0 +1,43 @@
+// The tests' own model of a target. It counts by hand, and shares nothing with the package.
+
+import synthpop { Gap }
+import ./homes { Household, Tenure, Total, aged, home, rented }
+import ./ranges { UpTo3 }
+
+// A target as plain data, which a test can generate. The last number of each case is its total.
+pub type Ask = rented(Size) | aged(u8, u8, Size)
+
+pub fn Ask.target(self) -> Total {
+  match self {
+    :rented(total) => rented(total)
+    :aged(from, to, total) => aged(from, to, total)
+  }
+}
+
+pub fn Ask.count(self, homes: [Household]) -> Int {
+  match self {
+    :rented(_) => homes.count(each => each.shared == :rented)
+    :aged(from, to, _) => homes.sum(each => each.members.count(age => from <= age <= to))
+  }
+}
+
+pub fn Ask.gap(self, homes: [Household]) -> Gap {
+  target = @target()
+  count = @count(homes)
+  Gap { name: target.name, total: target.total, count, gap: count - target.total }
+}
+
+// Leaves out the asks that none of the examples matches, since they might be refused.
+pub fn matched(asks: [Ask], examples: [Household]) -> List<Ask> {
+  asks.filter(ask => ask.count(examples) > 0)
+}
+
+// This is one target's part of the misfit, as README.md defines it.
+pub fn misfit_of(gap: Int, total: Size) -> F64 { F64(gap * gap) / F64(max(total, 1)) }
+
+type Decades = List<UpTo3> where it.size <= 4
+
+// A home that a test can generate. It has few members, of few ages, so that targets overlap.
+pub data SmallHome { tenure: Tenure, decades: Decades }
+
+pub fn SmallHome.household(self) -> Household { home(@tenure, @decades.map(each => each * 10)) }
