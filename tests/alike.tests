@@ -1,8 +1,8 @@
 // What the totals can't tell apart gets its fair share, however small the place.
 
-import synthpop { Options, Target }
+import synthpop { Options }
 import ./homes {
-  Household, Survey, adults, area, children, people, place_gaps, rented, survey, town_gaps, widest,
+  Survey, adults, all_homes, area, children, people, place_gaps, rented, survey, town_gaps, widest,
   zone,
 }
 import ./ranges { OneTo100, OneTo3, UpTo12 }
@@ -98,7 +98,7 @@ test "zones that the totals can't tell apart get the same mix on average" (
     zone(sizes[0]),
     zone(sizes[1]),
     zone(sizes[2], [rented(totals[0])]),
-    zone(sizes[3], [Target { name: "homes", total: small, counts: :groups(is_a_home) }]),
+    zone(sizes[3], [all_homes(small)]),
   ]
 
   areas = [
@@ -121,8 +121,6 @@ test "zones that the totals can't tell apart get the same mix on average" (
   for tally in tallies.flat_map(row => row) { expect tally.is_fair() }
 }
 
-fn is_a_home(_group: Household) -> Bool { true }
-
 // Its own total tells the farm apart, so it isn't pooled, and the town's totals need a few swaps.
 test "a tiny zone with a total of its own isn't changed by swaps that a large one could make" {
   zones = [zone(2, [rented(1)]), zone(998, [rented(499)])]
@@ -137,4 +135,13 @@ test "a tiny zone with a total of its own isn't changed by swaps that a large on
   })
 
   expect changed.count(each => each) < 10
+}
+
+test "a total that counts every home alike shows its gap, and changes nothing else" {
+  targets = [rented(38), children(52)]
+  for seed in 0..100 {
+    place = Survey {}.place([all_homes(90)] + targets, 100, seed)
+    expect place_gaps(place) == [10, 0, 0]
+    expect place.sources == Survey {}.place(targets, 100, seed).sources
+  }
 }

@@ -1,6 +1,9 @@
 // When totals conflict, the compromise is shared as fairly as totals that agree would be.
 
-import ./homes { Survey, adults, area, children, expect_within, people, rented, town_gaps, zone }
+import ./homes {
+  Survey, adults, area, children, expect_within, people, place_gaps, rented, renters, town_gaps,
+  zone,
+}
 import ./ranges { OneTo100, OneTo30 }
 
 test "the weights settle what two totals of rented homes leave open, in either order" {
@@ -85,8 +88,7 @@ test "small zones get their share of the rented homes when areas conflict" {
 
   for seed in 0..100 {
     town = Survey {}.town(zones, areas, seed)
-    renters = town.zones.map(each => each.groups.count(group => group.shared == :rented))
-    expect 6 <= renters[0] <= 10 and 79 <= renters[1] <= 85
+    expect 6 <= renters(town)[0] <= 10 and 79 <= renters(town)[1] <= 85
     expect_within(2, town_gaps(town), [49, 49, -102])
   }
 }
@@ -112,5 +114,32 @@ test "each zone takes its share of a compromise, in proportion to its size" (
   whole = given.mix(town.zones.flat_map(each => each.sources))
   for at, size in sizes {
     expect_within(6, given.mix(town.zones[at].sources), whole.map(count => count * size / 5_000))
+  }
+}
+
+test "totals that are far too large for the size aren't refused" {
+  for seed in 0..100 {
+    place = Survey {}.place([rented(3_800), children(5_200)], 1_000, seed)
+    expect Survey {}.mix(place.sources) == [0, 156, 0, 844]
+    expect place_gaps(place) == [-2_956, -4_044]
+  }
+}
+
+test "a zone's total of 0 gives way to its area's like a total of 1" {
+  zones = List.filled(2, zone(100, [rented(0)]))
+  for seed in 0..100 {
+    town = Survey {}.town(zones, [area([0, 1], [rented(50)])], seed)
+    expect renters(town) == [1, 1] and town_gaps(town) == [1, 1, -48]
+  }
+}
+
+test "the one zone with no total of its own takes up all that it can of its area's" {
+  zones = [zone(100, [rented(40)], "North"), zone(100, name: "South")]
+  for seed in 0..100 {
+    within_reach = Survey {}.town(zones, [area([0, 1], [rented(120)])], seed)
+    expect renters(within_reach) == [40, 80] and town_gaps(within_reach) == [0, 0]
+
+    beyond = Survey {}.town(zones, [area([0, 1], [rented(150)])], seed)
+    expect renters(beyond) == [42, 100] and town_gaps(beyond) == [2, -8]
   }
 }

@@ -19,9 +19,14 @@ pub fn survey() -> List<Household> {
   [home(:owned, [78]), home(:owned, [41, 39, 9, 6]), home(:rented, [24]), home(:rented, [33, 3])]
 }
 
+fn is_a_home(_group: Household) -> Bool { true }
 fn is_rented(group: Household) -> Bool { group.shared == :rented }
 fn has_size(group: Household, size: Size) -> Bool { group.members.size == size }
 fn is_aged(age: Int, from: Int, to: Int) -> Bool { from <= age <= to }
+
+pub fn all_homes(total: Size) -> Total {
+  Target { name: "homes", total, counts: :groups(is_a_home) }
+}
 
 pub fn rented(total: Size) -> Total { Target { name: "rented", total, counts: :groups(is_rented) } }
 
@@ -104,6 +109,11 @@ pub fn Survey.place_mix(
 // Returns each zone's mix.
 pub fn Survey.mixes(self, town: Town<Tenure, Int>) -> List<List<Int>> {
   town.zones.map(each => @mix(each.sources))
+}
+
+// Returns how many rented homes each zone has.
+pub fn renters(town: Town<Tenure, Int>) -> List<Int> {
+  town.zones.map(each => each.groups.count(group => is_rented(group)))
 }
 
 pub fn place_gaps(place: Population<Tenure, Int>) -> List<Int> { place.gaps.map(each => each.gap) }

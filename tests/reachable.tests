@@ -141,3 +141,15 @@ test "totals that a real population meets are met, but for rounding" (seed: u32)
     for at, each in town.areas[0].gaps { expect each.gap.abs() <= 2 * one_each[at + 1].count }
   }
 }
+
+// README.md gives this as a limit of the fit.
+test "a place can miss totals that can be met by much of its largest group" {
+  set_time_limit(120s)
+
+  // The copies 50, 10, 10, 500 and 5 would meet these, but no single swap leads toward them.
+  given = Survey { examples: survey() + [home(:owned, List.filled(90, 80))] }
+  for seed in 0..100 {
+    place = given.place([aged(65, 200, 500), children(520), rented(510)], 575, seed)
+    expect given.mix(place.sources) == [0, 59, 108, 402, 6] and place_gaps(place) == [40, 0, 0]
+  }
+}

@@ -8,16 +8,12 @@ import synthpop {
 import ./asks { Ask, SmallHome, matched, misfit_of }
 import ./homes {
   Household, Survey, Tenure, area, children, expect_no_lead, first_zones, home, homes_of, rented,
-  survey, town_gaps, very_old, zone,
+  renters, survey, town_gaps, very_old, zone,
 }
 import ./ranges { UpTo3, UpTo30 }
 
 fn unmatched_in(level: Level, index: Size, name: Str, at: Size, target: Str) -> UnmatchedIn {
   UnmatchedIn { level, index, name, target: Unmatched { index: at, name: target } }
-}
-
-fn renters(town: Town<Tenure, Int>) -> List<Int> {
-  town.zones.map(each => each.groups.count(group => group.shared == :rented))
 }
 
 // This also expects that a refusal uses no random number.

@@ -223,3 +223,10 @@ test "rescaling doesn't stop while very light examples are still growing" {
     expect_within(1, mix, [6_160, 10, 0, 3_800, 30])
   }
 }
+
+test "weights under 1e-180 of the heaviest all count as that much" {
+  given = Survey { examples: survey()[..2] + [survey()[1]], weights: [1.0, 1e-200, 1e-250] }
+  for seed in 0..100 {
+    expect given.place_mix([children(80)], 100, seed) == [60, 20, 20]
+  }
+}
