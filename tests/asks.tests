@@ -35,6 +35,41 @@ pub fn matched(asks: [Ask], examples: [Household]) -> List<Ask> {
 // This is one target's part of the misfit, as README.md defines it.
 pub fn misfit_of(gap: Int, total: Size) -> F64 { F64(gap * gap) / F64(max(total, 1)) }
 
+// Returns each ask's gap for these numbers of copies of the examples.
+fn gaps_for(copies: [Int], examples: [Household], asks: [Ask]) -> List<Int> {
+  asks.map(ask => {
+    var gap = -ask.target().total
+    for at, count in copies { gap += count * ask.count(examples[at..at + 1]) }
+    gap
+  })
+}
+
+pub fn misfit(copies: [Int], examples: [Household], asks: [Ask]) -> F64 {
+  var sum = 0.0
+  for at, gap in gaps_for(copies, examples, asks) { sum += misfit_of(gap, asks[at].target().total) }
+  sum
+}
+
+// Expects that no single swap would lower the misfit. It only counts each example once, so that it
+// can try a million swaps.
+pub fn expect_no_better_swap(copies: [Int], examples: [Household], asks: [Ask]) {
+  least = misfit(copies, examples, asks)
+  gaps = gaps_for(copies, examples, asks)
+  totals = asks.map(ask => ask.target().total)
+  amounts = examples.map(example => asks.map(ask => ask.count([example])))
+  for at, leaving in amounts {
+    if copies[at] == 0 { continue }
+    for entering in amounts {
+      var other = 0.0
+      for ask, gap in gaps {
+        other += misfit_of(gap - leaving[ask] + entering[ask], totals[ask])
+      }
+
+      expect least <= other + 1e-9
+    }
+  }
+}
+
 type Decades = List<UpTo3> where it.size <= 4
 
 // A home that a test can generate. It has few members, of few ages, so that targets overlap.

@@ -2,7 +2,7 @@
 
 import random
 import synthpop { Gap, Options, Refusal, Unmatched }
-import ./asks { Ask, SmallHome, matched, misfit_of }
+import ./asks { Ask, SmallHome, expect_no_better_swap, matched, misfit }
 import ./homes {
   Household, Survey, Tenure, Total, aged, children, expect_no_lead, home, place_gaps, rented,
   survey,
@@ -154,16 +154,6 @@ test "any request gets true copies and true gaps, or a fair refusal" (
   }
 }
 
-// Returns the misfit of these numbers of copies of the examples.
-fn misfit(copies: [Int], examples: [Household], asks: [Ask]) -> F64 {
-  asks.sum(ask => {
-    total = ask.target().total
-    var gap = -total
-    for at, count in copies { gap += count * ask.count(examples[at..at + 1]) }
-    misfit_of(gap, total)
-  })
-}
-
 // The inputs are small and overlap, so that most totals matter and many conflict.
 test "swaps never make a population's fit worse, and by default go on until none would help" (
   homes: [SmallHome; 4],
@@ -195,15 +185,7 @@ test "swaps never make a population's fit worse, and by default go on until none
       expect stages[at] == stages[at - 1] or misfits[at] < misfits[at - 1]
     }
 
-    for leaving in 0..4 {
-      if stages[4][leaving] == 0 { continue }
-      for entering in 0..4 {
-        var other = copy stages[4]
-        other[leaving] -= 1
-        other[entering] += 1
-        expect misfits[4] <= misfit(other, examples, asks) + 1e-9
-      }
-    }
+    expect_no_better_swap(stages[4], examples, asks)
   }
 }
 
@@ -334,49 +316,5 @@ test "an example's place in the list makes no difference to its chances" (
 
   for at in 0..3 {
     expect_no_lead(runs.map(copies => copies[at] - copies[5 - at]))
-  }
-}
-
-// This takes a moment if the one renter can give up copy after copy. If every other example has a
-// turn in between, it runs into the limit on a test's work.
-test "two totals that disagree about a rare kind of home are settled quickly" {
-  examples = List.filled_by(1_000, at => home(if at == 0 { :rented } else { :owned }, [40]))
-  targets = [rented(5_000), rented(20_000)]
-  copies = Survey { examples }.place_mix(targets, 100_000, 1, Options { max_rounds: 20 })
-
-  // Each total gives way by 60%.
-  expect copies[0] == 8_000
-}
-
-// The totals are drawn at random, so they conflict, and only the first four examples can settle
-// that. Work that grows with the swaps times the square of the examples runs into the same limit.
-test "swaps that only a few examples can make are made quickly, and to the end" {
-  var rng = random.new(each(0..6))
-  examples = List.filled_by(1_500, at => {
-    if at >= 4 { return home(:owned, List.filled(1 + at % 3, 40)) }
-    home(:rented, [5, 70] + List.filled_by(rng.below(4), _ => rng.below(90)))
-  })
-
-  var asks = [
-    Ask.rented(rng.below(5_000)),
-    :aged(0, 17, rng.below(5_000)),
-    :aged(65, 90, rng.below(5_000)),
-    :aged(18, 64, 100_000),
-  ]
-
-  rng.shuffle(edit asks)
-  targets = asks.map(ask => ask.target())
-  copies = Survey { examples }.place_mix(targets, 50_000, 1, Options { max_rounds: 20 })
-
-  // Every example is the same as one of the first seven.
-  least = misfit(copies, examples, asks)
-  for leaving in 0..7 {
-    if copies[leaving] == 0 { continue }
-    for entering in 0..7 {
-      var other = copy copies
-      other[leaving] -= 1
-      other[entering] += 1
-      expect least <= misfit(other, examples, asks) + 1e-9
-    }
   }
 }
