@@ -1,5 +1,14 @@
 # Notes
 
+## Open question
+Should a float's rounding error settle a tie between swaps? If the totals treat two kinds as mirror
+images, their rescaled weights or their misfits can still differ in the last digit, by the order of my
+lists. The same kind then wins every tie, though that order should give no advantage. Take a place of
+size 1, and the examples owned [20], rented [], rented [0, 0], rented [100, 100], rented [] and owned
+[120]. Ask for no rented homes, and for one member each aged 0 to 10, 10 to 30, 110 to 130 and 100 to
+110. Over seeds 0 to 999, the first example is drawn 305 times and the last 695. Mending this would
+change some seeds' populations.
+
 ## Rules that must always hold
 1. I get exactly as many groups as I asked for, in every zone.
 2. Each group is an intact copy of one of my examples, and never of one whose weight is 0.
@@ -31,6 +40,7 @@ README.md explains kinds, pools, rounds and swaps.
 - If a pool's rescaled weights are within 0.0001 of whole numbers in all, it gets those numbers.
 - Pools take turns to swap in a random order, in which a larger one tends to come sooner. Of swaps that
   fit equally well, the one that's made adds the kind that's furthest below its rescaled weight in that
-  pool, and of those a random one. Coming early in the list gives no advantage to an example or a zone.
+  pool, and of those a random one. An example's position in the list gives it no advantage, and nor does
+  a zone's.
 - A town's first swaps only lean toward the kinds that it has too few of, by their rescaled weights, if
   some total counts several pools. Each still lowers the misfit, and the last look at nothing else.

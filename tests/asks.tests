@@ -1,6 +1,6 @@
 // The tests' own model of a target. It counts by hand, and shares nothing with the package.
 
-import synthpop { Gap }
+import synthpop { Gap, Options }
 import ./homes { Household, Tenure, Total, aged, home, rented }
 import ./ranges { UpTo3 }
 
@@ -76,3 +76,35 @@ type Decades = List<UpTo3> where it.size <= 4
 pub data SmallHome { tenure: Tenure, decades: Decades }
 
 pub fn SmallHome.household(self) -> Household { home(@tenure, @decades.map(each => each * 10)) }
+
+// For tests that an example's position in the list gives it no advantage. Twins that are `:alike`
+// merge into one kind, so they only test how that is shared out. Rounding and swaps have to choose
+// between twins that are `:apart`: one is 100 years older, and has the same totals for its own
+// ages.
+pub type Twins = alike | apart
+
+// Returns the examples, and then their twins in the opposite order.
+pub fn Twins.examples(self, half: [Household]) -> List<Household> {
+  years = if self == :apart { 100 } else { 0 }
+  half + half.reversed().map(each => home(each.shared, each.members.map(age => age + years)))
+}
+
+// Each ask's twin comes right after it, so that the floats of twin examples are added up in the
+// same order, and their swaps tie exactly.
+pub fn Twins.asks(self, asks: [Ask]) -> List<Ask> {
+  var both = List<Ask>()
+  for ask in asks {
+    both.push(ask)
+    if self == :apart and ask is :aged(from, to, total) {
+      both.push(:aged(from + 100, to + 100, total))
+    }
+  }
+
+  both
+}
+
+// Twins that are apart get either rounds or swaps. With both, a rounding error in their rescaled
+// weights can settle every tie the same way, which is NOTES.md's open question.
+pub fn Twins.options(self, max_rounds: Size, max_swaps: Size) -> Options {
+  Options { max_rounds: if self == :apart and max_swaps > 0 { 0 } else { max_rounds }, max_swaps }
+}

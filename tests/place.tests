@@ -2,7 +2,7 @@
 
 import random
 import synthpop { Gap, Options, Refusal, Unmatched }
-import ./asks { Ask, SmallHome, expect_no_better_swap, matched, misfit }
+import ./asks { Ask, SmallHome, Twins, expect_no_better_swap, matched, misfit }
 import ./homes {
   Household, Survey, Tenure, Total, aged, children, expect_no_lead, home, place_gaps, rented,
   survey,
@@ -281,39 +281,42 @@ test "max_rounds limits the rescaling" {
 }
 
 test "the first homes of a survey aren't copied more than the last" {
-  // The targets can't tell the renters apart. Their totals conflict, so swaps add some renters.
   examples = List.filled_by(60, at => home(if at < 30 { :rented } else { :owned }, [at]))
-  targets = [rented(5), aged(30, 59, 5)]
+
+  // The renters are one kind, or else a total for each age makes them thirty. Half of the homes
+  // start out rented, so with no rescaling it's swaps that add the rest.
+  own_totals = List.filled_by(30, age => aged(age, age, 1))
+  (targets, max_rounds, renter_count) = each(
+    ([rented(5), aged(30, 59, 5)][..], 20, 10),
+    (([rented(20), aged(30, 59, 0)] + own_totals)[..], 0, 20),
+  )
+
   var firsts = 0, lasts = 0
   for seed in 0..300 {
-    copies = Survey { examples }.place_mix(targets, 20, seed, Options { max_rounds: 20 })
+    copies = Survey { examples }.place_mix(targets, 20, seed, Options { max_rounds })
+    expect copies[..30].sum() == renter_count
     firsts += copies[..3].sum()
     lasts += copies[27..30].sum()
   }
 
-  // There are ten renters in each population, so any three examples should have about 300 copies.
-  expect 240 < firsts < 360 and 240 < lasts < 360
+  // Any three examples should have a tenth of the renters in the 300 populations.
+  expect (firsts - 30 * renter_count).abs() < 60 and (lasts - 30 * renter_count).abs() < 60
 }
 
-// The list reads the same from either end, so each example has a twin that only differs by its
-// place.
-test "an example's place in the list makes no difference to its chances" (
+// The list reads the same from either end, so each example has a twin.
+test "an example's position in the list makes no difference to its chances" (
   homes: [SmallHome; 3],
   totals: [UpTo3; 3],
   size: UpTo3,
   max_rounds: UpTo3,
 ) {
-  half = homes.map(each => each.household())
-  examples = half + half.reversed()
-  targets = matched(
-    [:rented(totals[0]), :aged(0, 10, totals[1]), :aged(10, 30, totals[2])],
-    examples,
-  ).map(ask => ask.target())
+  twins = each(Twins.all)
+  given = Survey { examples: twins.examples(homes.map(each => each.household())) }
+  asks = twins.asks([:rented(totals[0]), :aged(0, 10, totals[1]), :aged(10, 30, totals[2])])
+  targets = matched(asks, given.examples).map(ask => ask.target())
 
-  runs = List.filled_by(200, seed => {
-    Survey { examples }.place_mix(targets, size, seed, Options { max_rounds })
-  })
-
+  options = twins.options(max_rounds, each(0, Options {}.max_swaps))
+  runs = List.filled_by(200, seed => given.place_mix(targets, size, seed, options))
   for at in 0..3 {
     expect_no_lead(runs.map(copies => copies[at] - copies[5 - at]))
   }

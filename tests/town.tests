@@ -5,7 +5,7 @@ import synthpop {
   Area, FittedArea, Gap, Level, Options, Town, TownRefusal, UnknownZone, Unmatched, UnmatchedIn,
   Zone,
 }
-import ./asks { Ask, SmallHome, matched, misfit_of }
+import ./asks { Ask, SmallHome, Twins, matched, misfit_of }
 import ./homes {
   Household, Survey, Tenure, area, children, expect_no_lead, first_zones, home, homes_of, rented,
   renters, survey, town_gaps, very_old, zone,
@@ -401,9 +401,9 @@ test "of 100 zones of one home, the first is as likely to be rented as the last"
   for index in [0, 99] { expect 140 < runs.sum(counts => counts[index]) < 220 }
 }
 
-// The town reads the same from either end, so each zone and each example has a twin that only
-// differs by its place, and by the order in which its totals are listed.
-test "neither a zone's place in the list nor an example's makes a difference to its chances" (
+// The town reads the same from either end, so each example has a twin, and so has the first zone.
+// The last only differs from it by its position, and by the order in which its totals are listed.
+test "neither a zone's position in the list nor an example's makes a difference to its chances" (
   homes: [SmallHome; 2],
   size: UpTo3,
   own: SmallAsks,
@@ -411,14 +411,18 @@ test "neither a zone's place in the list nor an example's makes a difference to 
   whole: SmallAsks,
   max_rounds: UpTo3,
 ) {
-  half = homes.map(each => each)
-  request = SmallTown {
-    homes: half + half.reversed(),
+  var request = SmallTown {
+    homes: homes.map(each => each),
     zones: [(size, own), (2, []), (size, own.reversed())],
     areas: [([0, 1], pair), ([0, 1, 2], whole), ([2, 1], pair.reversed())],
   }.request().mended()
 
-  options = Options { max_rounds, max_swaps: each(0, 2, 1_000) }
+  twins = each(Twins.all)
+  request.examples = twins.examples(request.examples)
+  for edit each in request.zone_asks { each.1 = twins.asks(each.1) }
+  for edit each in request.area_asks { each.1 = twins.asks(each.1) }
+
+  options = twins.options(max_rounds, each(0, 2, 1_000))
   runs = List.filled_by(100, seed => request.survey().mixes(request.run(seed, options)))
   for at in 0..4 {
     expect_no_lead(runs.map(mix => mix[0][at] - mix[2][at]))
