@@ -113,12 +113,21 @@ test "areas may overlap, and a zone that's listed twice counts once" {
     area([0, 1, 2], [children(15)]),
   ]
 
-  // The last three once rounded a weight of nearly 3, 4 or 8 the unlikely way, and no swap mended
-  // it.
-  for seed in List.filled_by(200, seed => seed) + [42_121, 183_007, 526_566] {
+  for seed in 0..200 {
     town = Survey {}.town(zones, areas, seed)
     expect Survey {}.mixes(town) == [[0, 0, 7, 3], [0, 0, 6, 4], [0, 0, 2, 8]]
     expect town_gaps(town) == [0; 6]
+  }
+}
+
+// Where areas overlap, one unlikely rounding can leave a fit that no single swap would mend.
+test "weights that are all but whole aren't left to chance" {
+  given = Survey { examples: survey()[1..3], weights: [0.999_96, 0.000_04] }
+  lots = List.filled(2_000, zone(1, [rented(0)]))
+
+  // Fair rounding would rent about 8 of these 200,000 homes.
+  for seed in 0..100 {
+    expect renters(given.town(lots, [], seed, Options { max_rounds: 0, max_swaps: 0 })).sum() == 0
   }
 }
 
