@@ -6,7 +6,7 @@
 
 import random
 import ./fitting
-import ./margins { Margin, as_count, targets_by_zone }
+import ./margins { Margin, as_count, covering_targets }
 import ./rounding
 
 // Some items, numbered from 0, and sorted into classes.
@@ -16,7 +16,8 @@ type Classes { class_of: List<Size>, members: List<List<Size>> }
     items.size > 0 and every item in items { item < @class_of.size }
   }
 
-// A problem whose examples are the caller's kinds, and whose zones are the caller's pools.
+// The problem in terms of kinds and pools. `start` has each kind's starting weight, and `sizes` has
+// each pool's size.
 pub type Merged {
   pub readonly margins: List<Margin>,
   pub readonly start: List<F64>,
@@ -38,7 +39,7 @@ pub fn Merged.new(margins: [Margin], start: [F64], sizes: [Size]) -> Merged {
   // A total that counts every example alike tells nothing apart, and no mix changes its gap.
   telling = margins.filter(margin => margin.amounts.min() != margin.amounts.max())
   kinds = kinds_for(List.filled_by(telling.size, target => Size(target)), telling, start.size)
-  pools = Classes(targets_by_zone(telling, sizes.size))
+  pools = Classes(covering_targets(telling, sizes.size))
   proportions = fitting.proportions_of(start)
   Merged {
     margins: telling.map(margin => merge(margin, kinds, pools)),
@@ -62,7 +63,7 @@ pub fn Merged.share_out(self, copies: [List<Size>], edit rng: random.Rng) -> Lis
   }
 
   var sources = List.filled(@zone_sizes.size, List<Size>())
-  for pool, targets in targets_by_zone(@margins, @sizes.size) {
+  for pool, targets in covering_targets(@margins, @sizes.size) {
     invariant sources.size == @zone_sizes.size and every zone, drawn in sources {
       (drawn.size == @zone_sizes[zone] or @pools.class_of[zone] >= pool)
         and every source in drawn { source < @proportions.size }
@@ -140,11 +141,11 @@ fn merge(margin: Margin, kinds: Classes, pools: Classes) -> Margin {
   proved require margin.is_for(pools.class_of.size, kinds.class_of.size)
   claim result.is_for(pools.members.size, kinds.members.size)
 
-  var zones = margin.zones.map(zone => pools.class_of[zone])
-  zones.sort()
-  zones.dedup()
+  var covered = margin.covered.map(zone => pools.class_of[zone])
+  covered.sort()
+  covered.dedup()
   amounts = kinds.members.map(examples => margin.amounts[examples[0]])
-  Margin { total: margin.total, amounts, zones }
+  Margin { total: margin.total, amounts, covered }
 }
 
 fn pool_size(zones: [Size], sizes: [Size]) -> Size {

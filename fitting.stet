@@ -1,4 +1,4 @@
-// Finds each zone's weight for each example. Of the weights whose misfit is least, they're the ones
+// Finds each pool's weight for each kind. Of the weights whose misfit is least, they're the ones
 // that are nearest to the starting weights (those of least relative entropy). So totals are met if
 // they can be, and otherwise it's here that the compromise is found, and not in the swaps.
 //
@@ -49,16 +49,16 @@ const least_factor = 1e-100
 // A smaller proportion counts as this, or its weight could fall out of a float's range.
 const least_proportion = 1e-180
 
-// A weight is its zone's size, times its example's proportion, times exp(tilt). The tilts are kept
+// A weight is its pool's size, times its kind's proportion, times exp(tilt). The tilts are kept
 // because a weight that has fallen to its floor may be needed again.
 type Mix { tilts: List<List<F64>>, weights: List<List<F64>> }
 
 // `gives` says how wide a gap each total would put up with for a pull of 1.
 type Stage { goals: read Goals, proportions: [F64], gives: List<F64> }
-  claim @proportions.size == @goals.example_count and @gives.size == @goals.totals.size
+  claim @proportions.size == @goals.kind_count and @gives.size == @goals.totals.size
 
-// Returns each zone's weights, which add up to its size. Every zone has the same `start`, with a
-// positive, finite weight for each example, and only their proportions matter.
+// Returns each pool's weights, which add up to its size. Every pool has the same `start`, with a
+// positive, finite weight for each kind, and only their proportions matter.
 pub fn fit_weights(
   margins: [Margin],
   start: [F64],
@@ -112,14 +112,14 @@ fn misfit(goals: Goals, weights: [List<F64>]) -> F64 {
   sum
 }
 
-// Moves each zone's tilts alike, so that its weights add up to its size.
+// Moves each pool's tilts alike, so that its weights add up to its size.
 fn Mix.new(take tilts: List<List<F64>>, sizes: [F64], proportions: [F64]) -> Mix {
   proved require is_grid(tilts, sizes.size, proportions.size)
   claim is_grid(result.tilts, sizes.size, proportions.size)
   claim is_grid(result.weights, sizes.size, proportions.size)
 
   var weights = List<List<F64>>()
-  for zone, size in sizes { weights.push(scale_to(size, edit tilts[zone], proportions)) }
+  for pool, size in sizes { weights.push(scale_to(size, edit tilts[pool], proportions)) }
   Mix { tilts, weights }
 }
 
@@ -131,9 +131,9 @@ fn scale_to(size: F64, edit tilts: [F64], proportions: [F64]) -> List<F64> {
   var weights = tilts.map(tilt => (tilt - highest).exp())
   whole = dot(weights, proportions)
   excess = whole.ln()
-  for example, proportion in proportions {
-    tilts[example] = tilts[example] - highest - excess
-    weights[example] = size * proportion * max(weights[example] / whole, least_factor)
+  for kind, proportion in proportions {
+    tilts[kind] = tilts[kind] - highest - excess
+    weights[kind] = size * proportion * max(weights[kind] / whole, least_factor)
   }
 
   weights
@@ -234,7 +234,7 @@ fn Stage.follow(
 }
 
 // Takes as much of the step as does good, and returns that fraction. The whole of it can be far too
-// long for a rare example, whose weight grows exponentially.
+// long for a rare kind, whose weight grows exponentially.
 //
 // The springs are at rest where a convex energy is least. A step lowers that by `slope` times its
 // length, and raises it by how far the weights move and by what the springs take up. Since nothing
@@ -248,7 +248,7 @@ fn Stage.advance(self, edit mix: Mix, step: [F64], slope: F64) -> F64? {
   var length = 1.0
   for _ in 0..most_halvings {
     var tilts = copy mix.tilts
-    for zone, row in shifts { add_scaled(edit tilts[zone], length, row) }
+    for pool, row in shifts { add_scaled(edit tilts[pool], length, row) }
 
     trial = Mix(tilts, @goals.sizes, @proportions)
     if mix.distance_to(trial, @goals) + stretch * length * length < 0.9 * slope * length {
@@ -267,13 +267,13 @@ fn Mix.distance_to(self, other: Mix, goals: Goals) -> F64 {
   proved require @is_for(goals) and other.is_for(goals)
 
   var distance = 0.0
-  for zone, row in @weights {
-    for example, weight in row {
-      shift = other.tilts[zone][example] - @tilts[zone][example]
+  for pool, row in @weights {
+    for kind, weight in row {
+      shift = other.tilts[pool][kind] - @tilts[pool][kind]
       distance += if shift.abs() < 0.001 {
         weight * shift * shift / 2.0
       } else {
-        other.weights[zone][example] - weight * (1.0 + shift)
+        other.weights[pool][kind] - weight * (1.0 + shift)
       }
     }
   }

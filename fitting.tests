@@ -18,7 +18,7 @@ test "a table's cells are the products of its row and column shares" {
 }
 
 test "a total of members changes the balance of small and large groups" {
-  // Everyone counts, so scaling all of the matching examples alike would get nowhere.
+  // Everyone counts, so scaling all of the matching kinds alike would get nowhere.
   weights = fit_weights([margin(160, [1, 3])], [1.0; 2], [100], enough_rounds)
   expect are_near(weights, [70.0, 30.0])
 }
@@ -29,7 +29,7 @@ test "of the weights that meet the totals, it finds the most even" {
   expect are_near(weights, [40.0, 20.0, 10.0])
 }
 
-test "a total of zero takes the weight from its examples" {
+test "a total of zero takes the weight from its kinds" {
   margins = [margin(0, [2, 0, 0]), margin(0, [0, 0, 0]), margin(4, [1, 1, 0])]
   weights = fit_weights(margins, [1.0; 3], [10], enough_rounds)
   expect are_near(weights, [0.0, 4.0, 6.0])
@@ -42,12 +42,12 @@ test "a rare, large group is fitted with the rest" {
   expect are_near(weights, [700.0, 300.0, 2.0])
 }
 
-test "a total for several zones gives each the same mix, and leaves the others alone" {
+test "a total for several pools gives each the same mix, and leaves the others alone" {
   weights = fit_weights([across([0, 2], 10, [1, 0])], [1.0; 2], [10, 6, 40], enough_rounds)
   expect are_near(weights, [2.0, 8.0, 3.0, 3.0, 8.0, 32.0])
 }
 
-test "the zones' totals and the areas' are met together" {
+test "the pools' totals and the areas' are met together" {
   margins = [across([0, 1], 7, [1, 0]), across([1, 2], 12, [1, 0]), across([2], 8, [1, 0])]
   weights = fit_weights(margins, [1.0; 2], [10, 10, 10], enough_rounds)
   expect are_near(weights, [3.0, 7.0, 4.0, 6.0, 8.0, 2.0])
@@ -59,7 +59,7 @@ test "a total that needs the most from every group is met" {
   expect are_near(weights, [5.0, 0.0, 5.0, 0.0, 5.0, 0.0, 0.0, 3.0, 0.0])
 }
 
-test "an empty zone has no weight, and a total with nothing to count changes none" {
+test "an empty pool has no weight, and a total with nothing to count changes none" {
   margins = [across([0], 5, [1, 0]), across([], 3, [0, 1]), across([0, 1], 4, [1, 0])]
   weights = fit_weights(margins, [1.0; 2], [0, 10], enough_rounds)
   expect weights[0] == [0.0, 0.0] and are_near(weights[1..], [4.0, 6.0])
@@ -74,23 +74,23 @@ test "rescaling ends at the compromise, even with no limit on its rounds" {
 
 fn expect_usable(margins: [Margin], start: [F64], sizes: [Size], max_rounds: Size = enough_rounds) {
   weights = fit_weights(margins, start, sizes, max_rounds)
-  for zone, size in sizes {
-    expect weights[zone].all(weight => if size > 0 { weight > 0.0 } else { weight == 0.0 })
-    expect (weights[zone].sum(weight => weight) - F64(size)).abs() <= F64(size) * 1e-9
+  for pool, size in sizes {
+    expect weights[pool].all(weight => if size > 0 { weight > 0.0 } else { weight == 0.0 })
+    expect (weights[pool].sum(weight => weight) - F64(size)).abs() <= F64(size) * 1e-9
   }
 }
 
-test "whatever the totals, each zone's weights are positive and add up to its size" (
+test "whatever the totals, each pool's weights are positive and add up to its size" (
   rows: List<([Bool; 3], Size, [Size; 4])>,
   sizes: [Size; 3],
 ) {
-  (zone_count, kind_count) = each((1, 4), (3, 3))
+  (pool_count, kind_count) = each((1, 4), (3, 3))
   margins = rows.map(((covers, total, amounts)) => {
-    covered = first_indexes(zone_count).filter(zone => covers[zone] or zone_count == 1)
+    covered = first_indexes(pool_count).filter(pool => covers[pool] or pool_count == 1)
     across(covered, total, copy amounts[..kind_count])
   })
 
-  expect_usable(margins, List.filled(kind_count, 1.0), sizes[..zone_count], 200)
+  expect_usable(margins, List.filled(kind_count, 1.0), sizes[..pool_count], 200)
 }
 
 const extreme_totals: List<Size> = [0, 1, 1 << 56]
@@ -106,8 +106,8 @@ test "the weights stay usable for the most extreme totals, groups and sizes" {
     for amount in extreme_amounts {
       second = margin(total, [amount, 2, 0])
       overlapping = [
-        Margin { ..first, zones: [0, 1] },
-        Margin { ..second, zones: [1, 2] },
+        Margin { ..first, covered: [0, 1] },
+        Margin { ..second, covered: [1, 2] },
         across([1], 1, [0, 1, amount]),
       ]
       expect_usable([first, second], [1.0; 3], [size])
@@ -131,7 +131,7 @@ test "the weights stay usable from the most extreme starts" {
   }
 }
 
-test "one zone is fitted as closely among many that have no totals" {
+test "one pool is fitted as closely among many that have no totals" {
   // Taken one at a time, each of these totals would nearly undo the other's step.
   margins = [across([7], 2, [0, 0, 1]), across([7], 2_000 + 700 + 600, [1, 2, 1_000])]
   weights = fit_weights(margins, [1.0; 3], List.filled(20, 1_002), 100)
@@ -145,13 +145,13 @@ test "with no rounds, the weights are the starting ones' shares of each size, wh
   expect fit_weights([margin(9, [1, 0])], [unit, unit], [10], max_rounds: 0) == [[5.0, 5.0]]
 }
 
-test "examples keep their proportions even if totals of zero rule them all out" {
+test "kinds keep their proportions even if totals of zero rule them all out" {
   margins = [across([0, 1], 0, [1, 1]), across([2], 0, [1, 1])]
   weights = fit_weights(margins, [1.0, 3.0], [4, 8, 100], enough_rounds)
   expect are_near(weights, [1.0, 3.0, 2.0, 6.0, 25.0, 75.0])
 }
 
-test "whatever the totals, two examples that they can't tell apart keep their proportions" (
+test "whatever the totals, two kinds that they can't tell apart keep their proportions" (
   rows: List<(UpTo3, [UpTo3; 2])>,
   parts: [u16; 3],
 ) {
@@ -179,14 +179,14 @@ test "totals of zero that conflict are settled even in a vast place" {
   expect are_near(weights, [800_000.0, 200_000.0, 0.0])
 }
 
-// The misfit is convex, so it's least when no weight would be better spent on another example.
+// The misfit is convex, so it's least when no weight would be better spent on another kind.
 test "whatever the totals, no weights have a lower misfit" (
   rows: List<([Bool; 3], u8, [UpTo3; 4])>,
   parts: [u16; 4],
   sizes: [u8; 3],
 ) {
   margins = rows.map(((covers, total, amounts)) => {
-    across(first_indexes(3).filter(zone => covers[zone]), total, amounts.map(each => Size(each)))
+    across(first_indexes(3).filter(pool => covers[pool]), total, amounts.map(each => Size(each)))
   })
 
   start = parts.map(part => F64(part) + 0.5)
@@ -194,14 +194,14 @@ test "whatever the totals, no weights have a lower misfit" (
   var costs = List.filled(3, [0.0; 4])
   for each in margins {
     amounts = each.amounts.map(amount => F64(amount))
-    gap = each.zones.sum(zone => dot(amounts, weights[zone])) - F64(each.total)
-    for zone in each.zones {
-      add_scaled(edit costs[zone], gap / F64(max(each.total, 1)), amounts)
+    gap = each.covered.sum(pool => dot(amounts, weights[pool])) - F64(each.total)
+    for pool in each.covered {
+      add_scaled(edit costs[pool], gap / F64(max(each.total, 1)), amounts)
     }
   }
 
-  for zone, row in costs {
-    least = row.min_by(cost => cost) else panic("there are four examples")
-    expect dot(row.map(cost => cost - least), weights[zone]) < 0.01
+  for pool, row in costs {
+    least = row.min_by(cost => cost) else panic("there are four kinds")
+    expect dot(row.map(cost => cost - least), weights[pool]) < 0.01
   }
 }

@@ -1,8 +1,8 @@
-// The totals as the fitting sees them: what the zones' weights count toward each, and how those
+// The totals as the fitting sees them: what the pools' weights count toward each, and how those
 // counts respond to a pull.
 //
-// A pull of p on a total scales each example's weight by exp(p) for each time that it counts, in
-// each of the total's zones. Those zones are then scaled back to their sizes.
+// A pull of p on a total scales each kind's weight by exp(p) for each time that it counts, in
+// each of the total's pools. Those pools are then scaled back to their sizes.
 
 import ./linear { Factor, add_scaled, dot, is_grid, is_triangle }
 import ./margins { Margin }
@@ -13,20 +13,20 @@ const block_size = 200
 // About this much of a sum of squares may be rounding error.
 const float_noise = 1e-13
 
-// A copy of this example adds `amount` to a goal's count.
-type Term { example: Size, amount: F64 }
+// A copy of this kind adds `amount` to a goal's count.
+type Term { kind: Size, amount: F64 }
 
-// Some goals that count just these zones.
-type Block { zones: List<Size>, goals: List<Size> }
+// Some goals that count just these pools.
+type Block { pools: List<Size>, goals: List<Size> }
 
 pub type Goals {
   pub readonly sizes: List<F64>,
-  pub readonly example_count: Size,
+  pub readonly kind_count: Size,
   pub readonly totals: List<F64>,
   terms: List<List<Term>>,
   blocks: List<Block>,
 }
-  claim @terms.size == @totals.size and every terms in @terms { is_within(terms, @example_count) }
+  claim @terms.size == @totals.size and every terms in @terms { is_within(terms, @kind_count) }
   claim every block in @blocks { block.is_within(@sizes.size, @totals.size) }
 
 // How each block's counts respond to its own pulls, as though there were no other blocks.
@@ -35,43 +35,43 @@ pub type Estimate { parts: List<(List<Size>, Factor)>, pub readonly goal_count: 
     part.0.size == part.1.rows.size and every goal in part.0 { goal < @goal_count }
   }
 
-// An empty zone has no weights to scale, so a total with only those to count is left out.
-pub fn Goals.new(margins: [Margin], sizes: [Size], example_count: Size) -> Goals {
-  proved require every margin in margins { margin.is_for(sizes.size, example_count) }
-  claim result.sizes.size == sizes.size and result.example_count == example_count
+// An empty pool has no weights to scale, so a total with only those to count is left out.
+pub fn Goals.new(margins: [Margin], sizes: [Size], kind_count: Size) -> Goals {
+  proved require every margin in margins { margin.is_for(sizes.size, kind_count) }
+  claim result.sizes.size == sizes.size and result.kind_count == kind_count
 
-  var totals = List<F64>(), terms = List<List<Term>>(), by_zones = Map<List<Size>, List<Size>>()
+  var totals = List<F64>(), terms = List<List<Term>>(), by_pools = Map<List<Size>, List<Size>>()
   for margin in margins {
-    invariant every zones, goals in by_zones {
-      (every zone in zones { zone < sizes.size }) and every goal in goals { goal < totals.size }
+    invariant every pools, goals in by_pools {
+      (every pool in pools { pool < sizes.size }) and every goal in goals { goal < totals.size }
     }
 
-    zones = margin.zones.filter(zone => sizes[zone] > 0)
-    if zones.is_empty() { continue }
+    pools = margin.covered.filter(pool => sizes[pool] > 0)
+    if pools.is_empty() { continue }
 
-    by_zones.get_or_insert(zones, []).push(totals.size)
+    by_pools.get_or_insert(pools, []).push(totals.size)
     totals.push(F64(margin.total))
     terms.push(terms_for(margin.amounts))
   }
 
   var blocks = List<Block>()
-  for zones, goals in by_zones {
+  for pools, goals in by_pools {
     invariant every block in blocks { block.is_within(sizes.size, totals.size) }
 
     for from in 0..goals.size by block_size {
-      blocks.push(Block { zones, goals: goals[from..min(from + block_size, goals.size)] })
+      blocks.push(Block { pools, goals: goals[from..min(from + block_size, goals.size)] })
     }
   }
 
-  Goals { sizes: sizes.map(size => F64(size)), example_count, totals, terms, blocks }
+  Goals { sizes: sizes.map(size => F64(size)), kind_count, totals, terms, blocks }
 }
 
 fn terms_for(amounts: [Size]) -> List<Term> {
   claim is_within(result, amounts.size)
 
   var terms = List<Term>()
-  for example, amount in amounts {
-    if amount > 0 { terms.push(Term { example, amount: F64(amount) }) }
+  for kind, amount in amounts {
+    if amount > 0 { terms.push(Term { kind, amount: F64(amount) }) }
   }
 
   terms
@@ -96,21 +96,21 @@ pub fn Goals.shifts(self, pulls: [F64], weights: [List<F64>]) -> List<List<F64>>
   proved require pulls.size == @totals.size and @fits(weights)
   claim @fits(result)
 
-  var shifts = List.filled(@sizes.size, List.filled(@example_count, 0.0))
+  var shifts = List.filled(@sizes.size, List.filled(@kind_count, 0.0))
   for block in @blocks {
-    var row = List.filled(@example_count, 0.0)
+    var row = List.filled(@kind_count, 0.0)
     for goal in block.goals {
-      for term in @terms[goal] { row[term.example] += term.amount * pulls[goal] }
+      for term in @terms[goal] { row[term.kind] += term.amount * pulls[goal] }
     }
 
-    for zone in block.zones { add_scaled(edit shifts[zone], 1.0, row) }
+    for pool in block.pools { add_scaled(edit shifts[pool], 1.0, row) }
   }
 
-  // Each zone keeps its size.
-  for zone, size in @sizes {
+  // Each pool keeps its size.
+  for pool, size in @sizes {
     if size == 0.0 { continue }
-    mean = dot(shifts[zone], weights[zone]) / size
-    for edit shift in shifts[zone] { shift -= mean }
+    mean = dot(shifts[pool], weights[pool]) / size
+    for edit shift in shifts[pool] { shift -= mean }
   }
 
   shifts
@@ -122,9 +122,9 @@ pub fn Goals.response(self, pulls: [F64], weights: [List<F64>]) -> List<F64> {
   claim result.size == @totals.size
 
   var moves = @shifts(pulls, weights)
-  for zone, row in weights {
-    edit moved = moves[zone]
-    for example, weight in row { moved[example] *= weight }
+  for pool, row in weights {
+    edit moved = moves[pool]
+    for kind, weight in row { moved[kind] *= weight }
   }
 
   @counts(moves)
@@ -140,7 +140,7 @@ pub fn Goals.estimate(self, weights: [List<F64>], extra: [F64]) -> Estimate {
   for block in @blocks {
     sums = @summed(block, weights)
     diagonal = block.goals.map(goal => {
-      squares = @terms[goal].sum(term => term.amount * term.amount * sums[term.example])
+      squares = @terms[goal].sum(term => term.amount * term.amount * sums[term.kind])
       extra[goal] + float_noise * squares
     })
 
@@ -164,9 +164,9 @@ pub fn Estimate.pulls_for(self, moves: [F64]) -> List<F64> {
 }
 
 // Returns how far a pull on each of these goals moves its own count and the earlier ones', in one
-// zone with these weights.
+// pool with these weights.
 fn Goals.covariances(self, goals: [Size], weights: [F64]) -> List<List<F64>> {
-  proved require weights.size == @example_count and every goal in goals { goal < @totals.size }
+  proved require weights.size == @kind_count and every goal in goals { goal < @totals.size }
   claim result.size == goals.size and is_triangle(result)
 
   size = weights.sum(weight => weight)
@@ -174,9 +174,7 @@ fn Goals.covariances(self, goals: [Size], weights: [F64]) -> List<List<F64>> {
   for at, goal in goals {
     mean = count_of(@terms[goal], weights) / size
     var moves = weights.map(weight => -mean * weight)
-    for term in @terms[goal] {
-      moves[term.example] = (term.amount - mean) * weights[term.example]
-    }
+    for term in @terms[goal] { moves[term.kind] = (term.amount - mean) * weights[term.kind] }
 
     rows.push(goals[..at + 1].map(other => count_of(@terms[other], moves)))
   }
@@ -184,31 +182,29 @@ fn Goals.covariances(self, goals: [Size], weights: [F64]) -> List<List<F64>> {
   rows
 }
 
-// Adds up each example's weights over the block's zones.
+// Adds up each kind's weights over the block's pools.
 fn Goals.summed(self, block: Block, weights: [List<F64>]) -> List<F64> {
   proved require @fits(weights) and block.is_within(@sizes.size, @totals.size)
-  claim result.size == @example_count
+  claim result.size == @kind_count
 
-  var sums = List.filled(@example_count, 0.0)
-  for zone in block.zones { add_scaled(edit sums, 1.0, weights[zone]) }
+  var sums = List.filled(@kind_count, 0.0)
+  for pool in block.pools { add_scaled(edit sums, 1.0, weights[pool]) }
   sums
 }
 
 fn count_of(terms: [Term], weights: [F64]) -> F64 {
   proved require is_within(terms, weights.size)
 
-  terms.sum(term => term.amount * weights[term.example])
+  terms.sum(term => term.amount * weights[term.kind])
 }
 
-// There's a row for each zone, with a number for each example.
-pub spec fn Goals.fits(self, rows: [List<F64>]) -> Bool {
-  is_grid(rows, @sizes.size, @example_count)
+// There's a row for each pool, with a number for each kind.
+pub spec fn Goals.fits(self, rows: [List<F64>]) -> Bool { is_grid(rows, @sizes.size, @kind_count) }
+
+spec fn Block.is_within(self, pool_count: Int, goal_count: Int) -> Bool {
+  (every pool in @pools { pool < pool_count }) and every goal in @goals { goal < goal_count }
 }
 
-spec fn Block.is_within(self, zone_count: Int, goal_count: Int) -> Bool {
-  (every zone in @zones { zone < zone_count }) and every goal in @goals { goal < goal_count }
-}
-
-spec fn is_within(terms: [Term], example_count: Int) -> Bool {
-  every term in terms { term.example < example_count }
+spec fn is_within(terms: [Term], kind_count: Int) -> Bool {
+  every term in terms { term.kind < kind_count }
 }

@@ -1,7 +1,7 @@
 import ./margins { across }
 import ./tests/ranges { UpTo3 }
 
-test "each total counts just its own zones, and one with only empty zones is left out" {
+test "each total counts just its own pools, and one with only empty pools is left out" {
   margins = [across([0, 2], 7, [1, 3]), across([1], 8, [1, 0]), across([1, 2], 9, [0, 2])]
   goals = Goals(margins, [3, 0, 30], 2)
   expect goals.totals == [7.0, 9.0]
@@ -9,11 +9,11 @@ test "each total counts just its own zones, and one with only empty zones is lef
 }
 
 // This follows the words at the top of goals.stet.
-fn pulled(margins: [Margin], pulls: [F64], zone: Size, weights: [F64]) -> List<F64> {
+fn pulled(margins: [Margin], pulls: [F64], pool: Size, weights: [F64]) -> List<F64> {
   var scaled = copy weights
   for at, margin in margins {
-    if not margin.zones.has(zone) { continue }
-    for example, amount in margin.amounts { scaled[example] *= (pulls[at] * F64(amount)).exp() }
+    if not margin.covered.has(pool) { continue }
+    for kind, amount in margin.amounts { scaled[kind] *= (pulls[at] * F64(amount)).exp() }
   }
 
   scaled.map(weight => weight * weights.sum(each => each) / scaled.sum(each => each))
@@ -30,7 +30,7 @@ test "the response is how far small pulls move the counts" (
   pulls = given.map(pull => F64(pull) * 1e-8)
 
   before = goals.counts(weights)
-  after = goals.counts(List.filled_by(2, zone => pulled(margins, pulls, zone, weights[zone])))
+  after = goals.counts(List.filled_by(2, pool => pulled(margins, pulls, pool, weights[pool])))
   for at, move in goals.response(pulls, weights) {
     expect move.is_near(after[at] - before[at], 1e-7)
   }

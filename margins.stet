@@ -1,12 +1,14 @@
 // The problem as plain numbers, which is all that fitting and swapping need.
 
 // One target: its total, how much a copy of each example adds to its count, and the zones whose
-// copies it counts. A place that's fitted by itself is zone 0.
-pub data Margin { total: Size, amounts: List<Size>, zones: List<Size> }
+// copies it counts. A place that's fitted by itself is zone 0. Once it has been merged (see
+// alike.stet), it has an amount for each kind, and covers pools.
+pub data Margin { total: Size, amounts: List<Size>, covered: List<Size> }
 
-// The margin has an amount for each example, and lists zones that exist, each once and in order.
-pub spec fn Margin.is_for(self, zone_count: Int, example_count: Int) -> Bool {
-  @amounts.size == example_count and are_places(@zones, zone_count)
+// The margin has this many amounts, and covers some of `coverable` zones or pools, each once and in
+// order.
+pub spec fn Margin.is_for(self, coverable: Int, amount_count: Int) -> Bool {
+  @amounts.size == amount_count and are_places(@covered, coverable)
 }
 
 // These are places in a list of this size, each once and in order.
@@ -16,33 +18,34 @@ pub spec fn are_places(places: [Size], size: Int) -> Bool {
   }
 }
 
-// Returns the indexes of the margins that count each zone.
-pub fn targets_by_zone(margins: [Margin], zone_count: Size) -> List<List<Size>> {
-  proved require every margin in margins { are_places(margin.zones, zone_count) }
-  claim result.size == zone_count
-  claim every zone, targets in result { are_targets_of(targets, zone, margins, margins.size) }
+// Returns the indexes of the margins that cover each zone, or each pool.
+pub fn covering_targets(margins: [Margin], coverable: Size) -> List<List<Size>> {
+  proved require every margin in margins { are_places(margin.covered, coverable) }
+  claim result.size == coverable
+  claim every index, targets in result { are_targets_of(targets, index, margins, margins.size) }
 
-  var by_zone = List.filled(zone_count, List<Size>())
+  var covering = List.filled(coverable, List<Size>())
   for target, margin in margins {
-    invariant by_zone.size == zone_count
+    invariant covering.size == coverable
 
-    spec before = by_zone
-    for at, zone in margin.zones {
-      invariant every each, targets in by_zone {
-        targets == if margin.zones[..at].has(each) { before[each] + [target] } else { before[each] }
+    spec before = covering
+    for at, index in margin.covered {
+      invariant every each, targets in covering {
+        targets
+          == if margin.covered[..at].has(each) { before[each] + [target] } else { before[each] }
       }
 
-      by_zone[zone].push(target)
+      covering[index].push(target)
     }
   }
 
-  by_zone
+  covering
 }
 
-// Of the first `count` margins, these are the ones that count the zone, each once.
-pub spec fn are_targets_of(targets: [Size], zone: Int, margins: [Margin], count: Int) -> Bool {
+// Of the first `count` margins, these are the ones that cover this zone or pool, each once.
+pub spec fn are_targets_of(targets: [Size], index: Int, margins: [Margin], count: Int) -> Bool {
   are_places(targets, count) and every target, margin in margins {
-    if target < count { targets.has(target) == margin.zones.has(zone) }
+    if target < count { targets.has(target) == margin.covered.has(index) }
   }
 }
 

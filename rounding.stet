@@ -1,4 +1,5 @@
-// Turns fractional weights into whole numbers of copies.
+// Turns fractional weights into whole numbers of copies. An *item* is whatever gets copies here,
+// which is a kind at first, and in the end an example.
 
 import random
 
@@ -6,13 +7,13 @@ import random
 // about this many tickets in all, which is as fine as a float's own digits.
 const ticket_count = 1 << 52
 
-// Rescaling only approaches its answer. If a zone's weights are this near to whole numbers in all,
+// Rescaling only approaches its answer. If a pool's weights are this near to whole numbers in all,
 // those are taken to be it.
 const nearly_whole = 0.0001
 
-// Rounds one zone's weights, which add up to `size`. Whole numbers that meet every total mustn't be
+// Rounds one pool's weights, which add up to `size`. Whole numbers that meet every total mustn't be
 // left to chance, however slight: where areas overlap, no single swap may lead back to them.
-pub fn round_zone(weights: [F64], size: Size, edit rng: random.Rng) -> List<Size> {
+pub fn round_pool(weights: [F64], size: Size, edit rng: random.Rng) -> List<Size> {
   claim result.size == weights.size and result.sum() == size
   claim never panics except [unusable_weights]
 
@@ -26,7 +27,7 @@ pub fn round_zone(weights: [F64], size: Size, edit rng: random.Rng) -> List<Size
   round_to_copies(weights, size, edit rng)
 }
 
-// Shares `size` copies among the examples in proportion to their weights, which mustn't be negative
+// Shares `size` copies among the items in proportion to their weights, which mustn't be negative
 // or all zero. Each gets its exact share rounded up or down, and on average the exact share itself.
 pub fn round_to_copies(weights: [F64], size: Size, edit rng: random.Rng) -> List<Size> {
   claim result.size == weights.size and result.sum() == size
@@ -43,7 +44,7 @@ pub fn round_to_copies(weights: [F64], size: Size, edit rng: random.Rng) -> List
   share_out(tickets, whole, size, edit rng)
 }
 
-// Takes `size` copies out of the stock. Each example gives its share, rounded up or down, and on
+// Takes `size` copies out of the stock. Each item gives its share, rounded up or down, and on
 // average the exact share itself.
 pub fn take_share(edit stock: [Size], size: Size, edit rng: random.Rng) -> List<Size> {
   proved require size <= stock.sum() <= 1 << 56
@@ -53,7 +54,7 @@ pub fn take_share(edit stock: [Size], size: Size, edit rng: random.Rng) -> List<
   if size == 0 { return List.filled(stock.size, 0) }
 
   taken = share_out(stock, stock.sum(), size, edit rng)
-  for example, count in taken { stock[example] -= count }
+  for item, count in taken { stock[item] -= count }
   taken
 }
 
@@ -61,24 +62,24 @@ pub fn take_share(edit stock: [Size], size: Size, edit rng: random.Rng) -> List<
 // follow `exp` and `ln`. Carrying on with a NaN would hide a bug behind a poor fit.
 pub fn unusable_weights() -> never { panic("the weights aren't shares of a positive total") }
 
-// This is systematic sampling: each example's leftover fraction is carried on to the next, starting
-// from a random fraction. The order is random too, or an example's luck would depend on its
-// neighbors in the caller's list.
+// This is systematic sampling: each item's leftover fraction is carried on to the next, starting
+// from a random fraction. The order is random too, or an item's luck would depend on its
+// neighbors in the list.
 fn share_out(tickets: [Size], whole: Size, size: Size, edit rng: random.Rng) -> List<Size> {
   require whole > 0
   proved require whole == tickets.sum()
   claim result.size == tickets.size and result.sum() == size
   claim if size <= whole {
-    every example, count in result { count <= tickets[example] }
+    every item, count in result { count <= tickets[item] }
   }
 
-  var turns = List.filled_by(tickets.size, example => (example, tickets[example]))
+  var turns = List.filled_by(tickets.size, item => (item, tickets[item]))
   rng.shuffle(edit turns)
   prove every each, held in tickets { held_by(turns, each) == held }
 
   var copies = List.filled(tickets.size, Size(0)), carry = rng.below(whole)
   spec start = carry
-  for at, (example, held) in turns {
+  for at, (item, held) in turns {
     invariant 0 <= carry < whole and copies.size == tickets.size
     invariant copies.sum() * whole + carry == start + size * turns[..at].sum(turn => turn.1)
     invariant if size <= whole {
@@ -91,14 +92,14 @@ fn share_out(tickets: [Size], whole: Size, size: Size, edit rng: random.Rng) -> 
     prove turns.sum(turn => turn.1) == whole
     prove turns[..at].sum(turn => turn.1) + held <= whole
     prove (copies.sum() + due / whole) * whole < (size + 1) * whole
-    copies[example] += Size(due / whole)
+    copies[item] += Size(due / whole)
     carry = Int(due % whole)
   }
 
   copies
 }
 
-// This is only for the proof that no example's copies are more than its tickets.
-spec fn held_by(turns: [(Int, Size)], example: Int) -> Int {
-  turns.sum(turn => if turn.0 == example { Int(turn.1) } else { 0 })
+// This is only for the proof that no item's copies are more than its tickets.
+spec fn held_by(turns: [(Int, Size)], item: Int) -> Int {
+  turns.sum(turn => if turn.0 == item { Int(turn.1) } else { 0 })
 }

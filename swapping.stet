@@ -1,60 +1,62 @@
-// Improves a population's fit, by replacing a copy of one example with a copy of another in the
-// same zone.
+// Improves a population's fit, by replacing a copy of one kind with a copy of another in the
+// same pool.
 //
 // The misfit is chi-square, the sum of gap² / total. So when totals conflict, each gives way in
 // proportion to its size, and a small category isn't wiped out to please a large one.
 
 import random
-import ./margins { Margin, are_places, are_targets_of, as_count, targets_by_zone, too_many_members }
+import ./margins {
+  Margin, are_places, are_targets_of, as_count, covering_targets, too_many_members,
+}
 
-// When swaps are steered (see Drift), an example's weight counts as this many targets. At 1, a town
+// When swaps are steered (see Drift), a kind's weight counts as this many targets. At 1, a town
 // of 2,000 zones ends up 4 or so short of people of every age.
 const steering = 4.0
 
-// A copy of some example adds `amount` to the count of the target at this index.
+// A copy of some kind adds `amount` to the count of the target at this index.
 type Entry { target: Size, amount: Size }
 
 // A count less its total.
 type Gap = Int where -(1 << 56) <= it <= 1 << 56
 
-// How far the population is from each of a zone's targets.
+// How far the population is from each of a pool's targets.
 type Fit {
   gaps: List<Gap>,
   scales: [F64],  // A squared gap is multiplied by its target's scale.
 }
 
-// The targets that count one zone's groups, which are all that a swap there can change. A large
+// The targets that count one pool's groups, which are all that a swap there can change. A large
 // town has far more, so a swap only works on these. Its entries and its Fit number them from 0.
 type View {
   targets: List<Size>,      // These are their indexes among all of the margins.
-  rows: List<List<Entry>>,  // There's a row for each example.
+  rows: List<List<Entry>>,  // There's a row for each kind.
   scales: List<F64>,
 }
   claim @scales.size == @targets.size and every row in @rows { is_within(row, @targets.size) }
 
-// How many copies the whole town has of each example, and how many the fitting wanted.
+// How many copies the whole town has of each kind, and how many the fitting wanted.
 //
-// Left alone, the many swaps that mend the zones' totals each favor a small group, which upsets the
+// Left alone, the many swaps that mend the pools' totals each favor a small group, which upsets the
 // areas' totals least. The town then ends up short of members in every category, and no single swap
-// can mend that. So at first a town's swaps are steered: they choose the example to add as though
-// each example's weight were a target too. Each swap still has to lower the real misfit.
+// can mend that. So at first a town's swaps are steered: they choose the kind to add as though
+// each kind's weight were a target too. Each swap still has to lower the real misfit.
 type Drift { copies: List<F64>, weights: List<F64>, scales: List<F64> }
   claim @copies.size == @weights.size == @scales.size
 
-// Swaps until no single swap in any zone would lower the misfit, or until it has made `max_swaps`
-// of them. `copies[zone][example]` is how many copies a zone has of an example, and `weights` says
+// Swaps until no single swap in any pool would lower the misfit, or until it has made `max_swaps`
+// of them. `copies[pool][kind]` is how many copies a pool has of a kind, and `weights` says
 // how many the fitting wanted, which settles ties.
 pub fn improve(
   edit copies: List<List<Size>>,
   margins: [Margin],
   weights: [List<F64>],
-  example_count: Size,
+  kind_count: Size,
   max_swaps: Size,
   edit rng: random.Rng,
 ) {
-  proved require weights.size == copies.size and every row in weights { row.size == example_count }
-  proved require every row in copies { row.size == example_count and row.sum() <= 1 << 56 }
-  proved require every margin in margins { margin.is_for(copies.size, example_count) }
+  proved require weights.size == copies.size and every row in weights { row.size == kind_count }
+  proved require every row in copies { row.size == kind_count and row.sum() <= 1 << 56 }
+  proved require every margin in margins { margin.is_for(copies.size, kind_count) }
   claim has_same_sizes(copies, old copies)
   claim never panics except [too_many_members]
   claim terminates
@@ -64,20 +66,20 @@ pub fn improve(
     copies == old copies
   }
 
-  views = views_for(margins, copies.size, example_count)
+  views = views_for(margins, copies.size, kind_count)
   var gaps = margins.map(margin => gap_for(copies, margin))
 
-  // Each zone's examples take turns to give up one copy, so that none is drained ahead of the
+  // Each pool's kinds take turns to give up one copy, so that none is drained ahead of the
   // others. Their order also settles exact ties, so it's random: the caller's lists may be sorted.
-  turns = shuffled_turns(copies.map(row => row.sum(count => F64(count))), example_count, edit rng)
-  places = places_in(turns, copies.size, example_count)
+  turns = shuffled_turns(copies.map(row => row.sum(count => F64(count))), kind_count, edit rng)
+  places = places_in(turns, copies.size, kind_count)
 
-  // A turn searches all of the examples, so one whose turn doesn't help sits out the rest of the
-  // pass. Otherwise a rare example with many copies to give up would wait on the others each time.
+  // A turn searches all of the kinds, so one whose turn doesn't help sits out the rest of the
+  // pass. Otherwise a rare kind with many copies to give up would wait on the others each time.
   var waiting = Deque<Size>(), swaps_left = max_swaps, needs_pass = true
   var swaps_left_at_turn = List.filled(turns.size, 0)
-  has_shared_total = margins.any(margin => margin.zones.size > 1)
-  var drift = if has_shared_total { Drift(copies, weights, example_count) } else { none }
+  has_shared_total = margins.any(margin => margin.covered.size > 1)
+  var drift = if has_shared_total { Drift(copies, weights, kind_count) } else { none }
   while swaps_left > 0 {
     decreases (swaps_left, Int(drift is not none), Int(needs_pass), waiting.size)
     invariant has_same_sizes(copies, old copies)
@@ -100,24 +102,24 @@ pub fn improve(
     }
 
     turn = waiting.pop_front() else break
-    (zone, leaving) = turns[turn]
-    if copies[zone][leaving] == 0 { continue }
+    (pool, leaving) = turns[turn]
+    if copies[pool][leaving] == 0 { continue }
 
     // With no swap since its last turn, the search would only find the same again.
     if swaps_left_at_turn[turn] == swaps_left { continue }
     swaps_left_at_turn[turn] = swaps_left
 
-    view = views[zone]
-    proof can_leave(view, zone, leaving, gaps, copies, margins)
+    view = views[pool]
+    proof can_leave(view, pool, leaving, gaps, copies, margins)
     (entering, fit) =
-      view.best_swap(gaps, leaving, drift, copies[zone], weights[zone], places[zone]) else continue
+      view.best_swap(gaps, leaving, drift, copies[pool], weights[pool], places[pool]) else continue
 
     spec copies_before = copies
     spec gaps_before = gaps
-    move_copy(edit copies[zone], leaving, entering)
+    move_copy(edit copies[pool], leaving, entering)
     view.record(fit.gaps, edit gaps)
     proof stay_true(
-      view, zone, leaving, entering, gaps_before, gaps, copies_before, copies, margins,
+      view, pool, leaving, entering, gaps_before, gaps, copies_before, copies, margins,
     )
 
     if edit drift is some(town) { town.move_copy(leaving, entering) }
@@ -127,31 +129,31 @@ pub fn improve(
   }
 }
 
-// Returns every pair of a zone and an example, in a random order. A zone's chance to come next goes
+// Returns every pair of a pool and a kind, in a random order. A pool's chance to come next goes
 // by its size, or a small one would make as many swaps as a large one, and be changed far more.
-fn shuffled_turns(sizes: [F64], example_count: Size, edit rng: random.Rng) -> List<(Size, Size)> {
-  claim every turn in result { turn.0 < sizes.size and turn.1 < example_count }
+fn shuffled_turns(sizes: [F64], kind_count: Size, edit rng: random.Rng) -> List<(Size, Size)> {
+  claim every turn in result { turn.0 < sizes.size and turn.1 < kind_count }
 
   var waits = List<(Size, Size, F64)>()
-  for zone, size in sizes {
-    for example in 0..example_count { waits.push((zone, example, -rng.float().ln() / size)) }
+  for pool, size in sizes {
+    for kind in 0..kind_count { waits.push((pool, kind, -rng.float().ln() / size)) }
   }
 
   waits.sort_by(each => each.2)
   waits.map(each => (each.0, each.1))
 }
 
-// Returns the place of each zone's examples among the turns.
-fn places_in(turns: [(Size, Size)], zone_count: Size, example_count: Size) -> List<List<Int>> {
-  proved require every turn in turns { turn.0 < zone_count and turn.1 < example_count }
-  claim result.size == zone_count and every row in result { row.size == example_count }
+// Returns the place of each pool's kinds among the turns.
+fn places_in(turns: [(Size, Size)], pool_count: Size, kind_count: Size) -> List<List<Int>> {
+  proved require every turn in turns { turn.0 < pool_count and turn.1 < kind_count }
+  claim result.size == pool_count and every row in result { row.size == kind_count }
 
-  var places = List.filled(zone_count, List.filled(example_count, 0))
-  for place, (zone, example) in turns { places[zone][example] = place }
+  var places = List.filled(pool_count, List.filled(kind_count, 0))
+  for place, (pool, kind) in turns { places[pool][kind] = place }
   places
 }
 
-// Returns the best example to replace a copy of `leaving` in this view's zone, and the fit that
+// Returns the best kind to replace a copy of `leaving` in this view's pool, and the fit that
 // this would give. Returns none unless that would lower the misfit.
 fn View.best_swap(
   self,
@@ -178,11 +180,11 @@ fn View.best_swap(
   var trial = copy fit
   trial.remove(@rows[leaving])
   entering = if drift is some(town) {
-    cheapest(copies, weights, places, example => {
-      trial.rise_from(@rows[example]) + town.rise_from(leaving, example)
+    cheapest(copies, weights, places, kind => {
+      trial.rise_from(@rows[kind]) + town.rise_from(leaving, kind)
     })
   } else {
-    cheapest(copies, weights, places, example => trial.rise_from(@rows[example]))
+    cheapest(copies, weights, places, kind => trial.rise_from(@rows[kind]))
   }
 
   trial.add(@rows[entering])
@@ -220,7 +222,7 @@ fn move_copy(edit copies: [Size], leaving: Size, entering: Size) {
   copies[entering] = held + 1
 }
 
-// Leaves out the targets that the example adds nothing to, which are usually most of them.
+// Leaves out the targets that the kind adds nothing to, which are usually most of them.
 fn entries_for(amounts: [Size]) -> List<Entry> {
   claim is_within(result, amounts.size)
   claim every target, amount in amounts { added_by(result, target) == amount }
@@ -237,39 +239,37 @@ fn entries_for(amounts: [Size]) -> List<Entry> {
   entries
 }
 
-fn views_for(margins: [Margin], zone_count: Size, example_count: Size) -> List<View> {
-  proved require every margin in margins { margin.is_for(zone_count, example_count) }
-  claim result.size == zone_count
-  claim every zone, view in result {
-    view.rows.size == example_count and view.shows(zone, margins)
-  }
+fn views_for(margins: [Margin], pool_count: Size, kind_count: Size) -> List<View> {
+  proved require every margin in margins { margin.is_for(pool_count, kind_count) }
+  claim result.size == pool_count
+  claim every pool, view in result { view.rows.size == kind_count and view.shows(pool, margins) }
 
-  targets_by_zone(margins, zone_count).map(targets => View(targets, margins, example_count))
+  covering_targets(margins, pool_count).map(targets => View(targets, margins, kind_count))
 }
 
-fn View.new(targets: [Size], margins: [Margin], example_count: Size) -> View {
+fn View.new(targets: [Size], margins: [Margin], kind_count: Size) -> View {
   proved require every target in targets { target < margins.size }
-  proved require every margin in margins { margin.amounts.size == example_count }
-  claim result.targets == targets and result.rows.size == example_count
+  proved require every margin in margins { margin.amounts.size == kind_count }
+  claim result.targets == targets and result.rows.size == kind_count
   claim result.has_amounts_of(margins)
 
-  rows = List.filled_by(example_count, example => {
-    entries_for(targets.map(target => margins[target].amounts[example]))
+  rows = List.filled_by(kind_count, kind => {
+    entries_for(targets.map(target => margins[target].amounts[kind]))
   })
 
   View { targets, rows, scales: targets.map(target => 1.0 / F64(max(margins[target].total, 1))) }
 }
 
 fn gap_for(copies: [List<Size>], margin: Margin) -> Gap {
-  proved require every zone in margin.zones {
-    zone < copies.size and copies[zone].size == margin.amounts.size
+  proved require every pool in margin.covered {
+    pool < copies.size and copies[pool].size == margin.amounts.size
   }
 
   claim result == count_across(copies, margin) - margin.total
 
   var count: Size = 0
-  for zone in margin.zones {
-    count = as_count(i128(count_in(copies[zone], margin)) + count)
+  for pool in margin.covered {
+    count = as_count(i128(count_in(copies[pool], margin)) + count)
   }
 
   count - margin.total
@@ -280,7 +280,7 @@ fn count_in(copies: [Size], margin: Margin) -> Size {
   claim result == count_for(copies, margin)
 
   var count: Size = 0
-  for example, amount in margin.amounts { count = as_count(i128(copies[example]) * amount + count) }
+  for kind, amount in margin.amounts { count = as_count(i128(copies[kind]) * amount + count) }
 
   count
 }
@@ -326,7 +326,7 @@ fn Fit.remove(edit self, row: [Entry]) {
   }
 }
 
-// Returns the example whose copy would raise the misfit least. Of those that tie, it's the one
+// Returns the kind whose copy would raise the misfit least. Of those that tie, it's the one
 // furthest below its weight, and then the first in turn.
 inline fn cheapest(
   copies: [Size],
@@ -338,13 +338,13 @@ inline fn cheapest(
   claim result < copies.size
 
   var best: Size = 0, least = F64.infinity(), best_rank = (F64.infinity(), 0)
-  for example in 0..copies.size {
-    rise = rise_from(example)
+  for kind in 0..copies.size {
+    rise = rise_from(kind)
     if rise > least { continue }
 
-    rank = (F64(copies[example]) - weights[example], places[example])
+    rank = (F64(copies[kind]) - weights[kind], places[kind])
     if rise < least or rank < best_rank {
-      best = example
+      best = kind
       least = rise
       best_rank = rank
     }
@@ -363,25 +363,25 @@ fn Fit.rise_from(self, row: [Entry]) -> F64 {
   })
 }
 
-fn Drift.new(copies: [List<Size>], weights: [List<F64>], example_count: Size) -> Drift {
-  proved require every row in copies { row.size == example_count }
-  proved require every row in weights { row.size == example_count }
-  claim result.copies.size == example_count
+fn Drift.new(copies: [List<Size>], weights: [List<F64>], kind_count: Size) -> Drift {
+  proved require every row in copies { row.size == kind_count }
+  proved require every row in weights { row.size == kind_count }
+  claim result.copies.size == kind_count
 
-  wanted = List.filled_by(example_count, example => weights.sum(row => row[example]))
+  wanted = List.filled_by(kind_count, kind => weights.sum(row => row[kind]))
   Drift {
-    copies: List.filled_by(example_count, example => copies.sum(row => F64(row[example]))),
+    copies: List.filled_by(kind_count, kind => copies.sum(row => F64(row[kind]))),
     weights: wanted,
     scales: wanted.map(weight => steering / max(weight, 1.0)),
   }
 }
 
-// This is `Fit.rise_from` for an example's own weight, once a copy of `leaving` has gone.
-fn Drift.rise_from(self, leaving: Size, example: Size) -> F64 {
-  require example < @copies.size
+// This is `Fit.rise_from` for a kind's own weight, once a copy of `leaving` has gone.
+fn Drift.rise_from(self, leaving: Size, kind: Size) -> F64 {
+  require kind < @copies.size
 
-  gap = @copies[example] - F64(Int(example == leaving)) - @weights[example]
-  (2.0 * gap + 1.0) * @scales[example]
+  gap = @copies[kind] - F64(Int(kind == leaving)) - @weights[kind]
+  (2.0 * gap + 1.0) * @scales[kind]
 }
 
 fn Drift.move_copy(edit self, leaving: Size, entering: Size) {
@@ -395,23 +395,23 @@ fn Drift.move_copy(edit self, leaving: Size, entering: Size) {
 pub spec fn count_for(copies: [Size], margin: Margin) -> Int {
   claim result >= 0
 
-  range_list(0, copies.size).sum(example => part_of(copies, margin, example))
+  range_list(0, copies.size).sum(kind => part_of(copies, margin, kind))
 }
 
-pub spec fn part_of(copies: [Size], margin: Margin, example: Int) -> Int {
+pub spec fn part_of(copies: [Size], margin: Margin, kind: Int) -> Int {
   claim result >= 0
 
-  (copies.get(example) else 0) * (margin.amounts.get(example) else 0)
+  (copies.get(kind) else 0) * (margin.amounts.get(kind) else 0)
 }
 
-// This is the target's whole count, over all of its zones.
+// This is the target's whole count, over all of its pools.
 pub spec fn count_across(copies: [List<Size>], margin: Margin) -> Int {
-  margin.zones.sum(zone => count_for(copies.get(zone) else [], margin))
+  margin.covered.sum(pool => count_for(copies.get(pool) else [], margin))
 }
 
 pub spec fn has_same_sizes(copies: [List<Size>], before: [List<Size>]) -> Bool {
-  copies.size == before.size and every zone, row in copies {
-    row.size == before[zone].size and row.sum() == before[zone].sum()
+  copies.size == before.size and every pool, row in copies {
+    row.size == before[pool].size and row.sum() == before[pool].sum()
   }
 }
 
@@ -421,15 +421,15 @@ spec fn are_gaps_of(gaps: [Gap], copies: [List<Size>], margins: [Margin]) -> Boo
   }
 }
 
-spec fn View.shows(self, zone: Int, margins: [Margin]) -> Bool {
-  are_targets_of(@targets, zone, margins, margins.size) and @has_amounts_of(margins)
+spec fn View.shows(self, pool: Int, margins: [Margin]) -> Bool {
+  are_targets_of(@targets, pool, margins, margins.size) and @has_amounts_of(margins)
 }
 
 spec fn View.has_amounts_of(self, margins: [Margin]) -> Bool {
   every at, target in @targets {
     target < margins.size
       and margins[target].amounts.size == @rows.size
-      and every example, row in @rows { added_by(row, at) == margins[target].amounts[example] }
+      and every kind, row in @rows { added_by(row, at) == margins[target].amounts[kind] }
   }
 }
 
@@ -452,54 +452,54 @@ spec fn added_by(row: [Entry], target: Int) -> Int {
   row.sum(entry => if entry.target == target { Int(entry.amount) } else { 0 })
 }
 
-proof fn has_each_amount(copies: [Size], margin: Margin, example: Size) {
-  require example < copies.size == margin.amounts.size and copies[example] > 0
-  claim margin.amounts[example] <= count_for(copies, margin)
+proof fn has_each_amount(copies: [Size], margin: Margin, kind: Size) {
+  require kind < copies.size == margin.amounts.size and copies[kind] > 0
+  claim margin.amounts[kind] <= count_for(copies, margin)
 }
 
-proof fn one_more_copy(fewer: [Size], more: [Size], margin: Margin, example: Size) {
-  require example < fewer.size and fewer.size == more.size == margin.amounts.size
-  require every at, count in more { count == fewer[at] + Int(at == example) }
-  claim count_for(more, margin) == count_for(fewer, margin) + margin.amounts[example]
+proof fn one_more_copy(fewer: [Size], more: [Size], margin: Margin, kind: Size) {
+  require kind < fewer.size and fewer.size == more.size == margin.amounts.size
+  require every at, count in more { count == fewer[at] + Int(at == kind) }
+  claim count_for(more, margin) == count_for(fewer, margin) + margin.amounts[kind]
 }
 
 proof fn can_leave(
   view: View,
-  zone: Size,
+  pool: Size,
   leaving: Size,
   gaps: [Gap],
   copies: [List<Size>],
   margins: [Margin],
 ) {
-  require zone < copies.size and leaving < copies[zone].size == view.rows.size
-  require copies[zone][leaving] > 0
-  require view.shows(zone, margins) and are_gaps_of(gaps, copies, margins)
+  require pool < copies.size and leaving < copies[pool].size == view.rows.size
+  require copies[pool][leaving] > 0
+  require view.shows(pool, margins) and are_gaps_of(gaps, copies, margins)
   claim view.can_lose(leaving, gaps)
 
   prove every target in view.targets {
     margins[target].amounts[leaving] <= count_across(copies, margins[target])
   } by {
-    has_each_amount(copies[zone], margins[target], leaving)
+    has_each_amount(copies[pool], margins[target], leaving)
   }
 }
 
-// A change in one zone changes a count once if the target lists that zone, and otherwise not at
+// A change in one pool changes a count once if the target lists that pool, and otherwise not at
 // all.
-proof fn one_zone_changes(before: [List<Size>], after: [List<Size>], margin: Margin, zone: Size) {
-  require zone < before.size == after.size and are_places(margin.zones, before.size)
-  require every other, row in after { other == zone or row == before[other] }
+proof fn one_pool_changes(before: [List<Size>], after: [List<Size>], margin: Margin, pool: Size) {
+  require pool < before.size == after.size and are_places(margin.covered, before.size)
+  require every other, row in after { other == pool or row == before[other] }
   claim count_across(after, margin) - count_across(before, margin)
-    == if margin.zones.has(zone) {
-      count_for(after[zone], margin) - count_for(before[zone], margin)
+    == if margin.covered.has(pool) {
+      count_for(after[pool], margin) - count_for(before[pool], margin)
     } else {
       0
     }
 }
 
-// If the gaps of a zone's view follow a swap there, all of the town's gaps are still true.
+// If the gaps of a pool's view follow a swap there, all of the town's gaps are still true.
 proof fn stay_true(
   view: View,
-  zone: Size,
+  pool: Size,
   leaving: Size,
   entering: Size,
   old_gaps: [Gap],
@@ -508,15 +508,15 @@ proof fn stay_true(
   after: [List<Size>],
   margins: [Margin],
 ) {
-  require zone < before.size == after.size
+  require pool < before.size == after.size
     and leaving < view.rows.size
     and entering < view.rows.size
   require every margin in margins { margin.is_for(before.size, view.rows.size) }
-  require view.shows(zone, margins) and are_gaps_of(old_gaps, before, margins)
-  require every other, row in after { other == zone or row == before[other] }
+  require view.shows(pool, margins) and are_gaps_of(old_gaps, before, margins)
+  require every other, row in after { other == pool or row == before[other] }
   require every margin in margins {
-    count_for(after[zone], margin)
-      == count_for(before[zone], margin) - margin.amounts[leaving] + margin.amounts[entering]
+    count_for(after[pool], margin)
+      == count_for(before[pool], margin) - margin.amounts[leaving] + margin.amounts[entering]
   }
 
   require gaps.size == old_gaps.size
@@ -530,6 +530,6 @@ proof fn stay_true(
   prove every target, margin in margins {
     gaps[target] == count_across(after, margin) - margin.total
   } by {
-    one_zone_changes(before, after, margin, zone)
+    one_pool_changes(before, after, margin, pool)
   }
 }

@@ -9,10 +9,10 @@ fn improved(
   max_swaps: Size = no_limit,
   seed: Int = 1,
 ) -> List<Size> {
-  improved_zones([copy start], margins, max_swaps, seed)[0]
+  improved_pools([copy start], margins, max_swaps, seed)[0]
 }
 
-fn improved_zones(
+fn improved_pools(
   start: [List<Size>],
   margins: [Margin],
   max_swaps: Size = no_limit,
@@ -29,7 +29,7 @@ fn chi_square(copies: [Size], margins: [Margin]) -> F64 {
   var sum = 0.0
   for each in margins {
     var gap = -each.total
-    for example, count in copies { gap += count * each.amounts[example] }
+    for kind, count in copies { gap += count * each.amounts[kind] }
     sum += F64(gap * gap) / F64(max(each.total, 1))
   }
 
@@ -48,7 +48,7 @@ test "totals that conflict give way in proportion" {
   expect improved([550, 0], [margin(1_000, [1, 0]), margin(100, [0, 1])]) == [500, 50]
 }
 
-test "examples that look alike to the targets share the swaps" {
+test "kinds that look alike to the targets share the swaps" {
   expect improved([5, 5, 0, 0, 0], [margin(6, [0, 0, 1, 1, 1])], seed: each(1..5))
     == [2, 2, 2, 2, 2]
 }
@@ -81,7 +81,7 @@ test "a vast gap doesn't hide a small one" {
 }
 
 test "of swaps that fit equally well, it makes the one that the fitted weights ask for" {
-  // The last three examples look alike to the target, and start with no copies.
+  // The last three kinds look alike to the target, and start with no copies.
   margins = [margin(6, [0, 1, 1, 1])]
   for wanted in [[4, 1, 2, 3], [4, 3, 2, 1], [4, 0, 6, 0]] {
     var copies: List<List<Size>> = [[10, 0, 0, 0]], rng = random.new(each(1..=3))
@@ -104,7 +104,7 @@ test "the fitted weights only settle ties, and never outweigh a better fit" {
   expect copies[0] == [0, 0, 1]
 }
 
-test "any example may be the first to give up a copy" {
+test "any kind may be the first to give up a copy" {
   firsts = List.filled_by(30, seed => improved([1, 1, 1, 0], [margin(1, [0, 0, 0, 1])], seed: seed))
   expect Set.of(firsts)
     == Set.of([[0, 1, 1, 1], [1, 0, 1, 1], [1, 1, 0, 1]].map(all => all.map(n => Size(n))))
@@ -131,41 +131,41 @@ test "a rounding error doesn't pass for a gain, which could send swaps round in 
   }
 }
 
-test "a swap is made in a zone that the target counts, and nowhere else" {
+test "a swap is made in a pool that the target counts, and nowhere else" {
   margins = [across([1], 3, [0, 1])]
-  expect improved_zones([[5, 0], [5, 0], [5, 0]], margins) == [[5, 0], [2, 3], [5, 0]]
+  expect improved_pools([[5, 0], [5, 0], [5, 0]], margins) == [[5, 0], [2, 3], [5, 0]]
 }
 
-test "a total for several zones is met by the one that's free to change" {
+test "a total for several pools is met by the one that's free to change" {
   margins = [across([0], 1, [0, 1]), across([0, 1], 5, [0, 1])]
 
-  expect improved_zones([[8, 1], [9, 0]], margins, seed: each(1..=5)) == [[8, 1], [5, 4]]
+  expect improved_pools([[8, 1], [9, 0]], margins, seed: each(1..=5)) == [[8, 1], [5, 4]]
 }
 
-test "the limit on swaps is for all of the zones together" {
+test "the limit on swaps is for all of the pools together" {
   margins = [across([0, 1], 20, [0, 1])]
-  swapped = improved_zones([[10, 0], [10, 0]], margins, max_swaps: 6).map(row => row[1])
+  swapped = improved_pools([[10, 0], [10, 0]], margins, max_swaps: 6).map(row => row[1])
   expect swapped.sum() == 6 and swapped.all(count => count >= 2)
 }
 
-test "each zone's own weights settle its ties" {
+test "each pool's own weights settle its ties" {
   var copies: List<List<Size>> = [[1, 0, 0], [1, 0, 0]], rng = random.new(each(1..=5))
   margins = [across([0, 1], 2, [0, 1, 1])]
   improve(edit copies, margins, [[0.0, 1.0, 0.0], [0.0, 0.0, 1.0]], 3, no_limit, edit rng)
   expect copies == [[0, 1, 0], [0, 0, 1]]
 }
 
-test "any zone is as likely to make a swap that only one of them can" {
+test "any pool is as likely to make a swap that only one of them can" {
   margins = [across([0, 1, 2], 1, [0, 1])]
   outcomes =
-    List.filled_by(900, seed => improved_zones(List.filled(3, [1, 0]), margins, seed: seed))
+    List.filled_by(900, seed => improved_pools(List.filled(3, [1, 0]), margins, seed: seed))
 
   // The standard error is 14.
-  for zone in 0..3 { expect 250 < outcomes.sum(copies => copies[zone][1]) < 350 }
+  for pool in 0..3 { expect 250 < outcomes.sum(copies => copies[pool][1]) < 350 }
 }
 
-test "a town's swaps first add the example that the whole town is short of" {
-  // Either example meets the first total. The second is a little better for the other total.
+test "a town's swaps first add the kind that the whole town is short of" {
+  // Either kind meets the first total. The second is a little better for the other total.
   margins = [across([0], 1, [0, 1, 1]), across([0, 1], 100, [0, 1, 0])]
 
   var copies: List<List<Size>> = [[1, 0, 0], [0, 1, 0]], rng = random.new(each(1..=3))

@@ -146,12 +146,12 @@ fn margins_for<Shared: Owned, Member: Owned>(
   zones: [Size],
 ) -> List<Margin> {
   claim every margin in result {
-    margin.amounts.size == examples.size and margin.zones == zones
+    margin.amounts.size == examples.size and margin.covered == zones
   }
 
   targets.map(target => {
     amounts = examples.map(example => target.count_in(example))
-    Margin { total: target.total, amounts, zones }
+    Margin { total: target.total, amounts, covered: zones }
   })
 }
 
@@ -180,7 +180,7 @@ fn draw(
     invariant copies.size == pool
     invariant every at, row in copies { row.size == kind_count and row.sum() == merged.sizes[at] }
 
-    copies.push(rounding.round_zone(weights[pool], size, edit rng))
+    copies.push(rounding.round_pool(weights[pool], size, edit rng))
   }
 
   swapping.improve(edit copies, merged.margins, weights, kind_count, options.max_swaps, edit rng)
