@@ -2,16 +2,16 @@
 // that are nearest to the starting weights (those of least relative entropy). So totals are met if
 // they can be, and otherwise it's here that the compromise is found, and not in the swaps.
 //
-// Weights only ever change by pulls on the totals (see goals.stet), which is what keeps them
-// nearest to the start. Totals that conflict would pull without end, so each acts as a spring: it's
-// content once its gap is down to `give` times its total times its pull. That weighs the gaps as
-// the misfit does. The springs are brought to rest in stages, each with less give than the one
+// Weights only ever change by pulls on the totals (see sparse_margins.stet), which is what keeps
+// them nearest to the start. Totals that conflict would pull without end, so each acts as a spring:
+// it's content once its gap is down to `give` times its total times its pull. That weighs the gaps
+// as the misfit does. The springs are brought to rest in stages, each with less give than the one
 // before.
 //
 // Within a stage, all of the pulls are found together, by Newton's method. Taking one total at a
 // time is simpler, but crawls whenever one total nearly undoes another's step.
 
-import ./goals { Goals }
+import ./sparse_margins { SparseMargins }
 import ./linear { add_scaled, dot, is_grid }
 import ./margins { Margin }
 
@@ -54,8 +54,8 @@ const least_proportion = 1e-180
 type Mix { tilts: List<List<F64>>, weights: List<List<F64>> }
 
 // `gives` says how wide a gap each total would put up with for a pull of 1.
-type Stage { goals: read Goals, proportions: [F64], gives: List<F64> }
-  claim @proportions.size == @goals.kind_count and @gives.size == @goals.totals.size
+type Stage { sparse: read SparseMargins, proportions: [F64], gives: List<F64> }
+  claim @proportions.size == @sparse.kind_count and @gives.size == @sparse.totals.size
 
 // Returns each pool's weights, which add up to its size. Every pool has the same `start`, with a
 // positive, finite weight for each kind, and only their proportions matter.
@@ -70,18 +70,18 @@ pub fn fit_weights(
   claim never panics
   claim terminates
 
-  goals = Goals(margins, sizes, start.size)
+  sparse = SparseMargins(margins, sizes, start.size)
   proportions = proportions_of(start)
-  var mix = Mix(List.filled(sizes.size, List.filled(start.size, 0.0)), goals.sizes, proportions)
-  var pulls = List.filled(goals.totals.size, 0.0), give = first_give, rounds_left = max_rounds
+  var mix = Mix(List.filled(sizes.size, List.filled(start.size, 0.0)), sparse.sizes, proportions)
+  var pulls = List.filled(sparse.totals.size, 0.0), give = first_give, rounds_left = max_rounds
   for _ in 0..stage_count {
-    invariant mix.is_for(goals) and pulls.size == goals.totals.size
+    invariant mix.is_for(sparse) and pulls.size == sparse.totals.size
 
-    stage = Stage { goals, proportions, gives: goals.totals.map(total => give * max(total, 1.0)) }
+    stage = Stage { sparse, proportions, gives: sparse.totals.map(total => give * max(total, 1.0)) }
     before = copy mix.weights
     pulls = stage.settle(edit mix, pulls, edit rounds_left) else {
       // Partway through a stage, the weights may be further off than they were at its start.
-      return if misfit(goals, before) < misfit(goals, mix.weights) { before } else { mix.weights }
+      return if misfit(sparse, before) < misfit(sparse, mix.weights) { before } else { mix.weights }
     }
 
     if stage.gives.all(each => each < close_enough) { break }
@@ -100,12 +100,12 @@ pub fn proportions_of(start: [F64]) -> List<F64> {
   start.map(weight => max(weight / heaviest, least_proportion))
 }
 
-fn misfit(goals: Goals, weights: [List<F64>]) -> F64 {
-  proved require goals.fits(weights)
+fn misfit(sparse: SparseMargins, weights: [List<F64>]) -> F64 {
+  proved require sparse.fits(weights)
 
   var sum = 0.0
-  for goal, count in goals.counts(weights) {
-    total = goals.totals[goal]
+  for target, count in sparse.counts(weights) {
+    total = sparse.totals[target]
     sum += (count - total) * (count - total) / max(total, 1.0)
   }
 
@@ -142,19 +142,19 @@ fn scale_to(size: F64, edit tilts: [F64], proportions: [F64]) -> List<F64> {
 // Brings the springs to rest, and returns the pulls that this took. Returns none if the rounds run
 // out first, or a float's digits do.
 fn Stage.settle(self, edit mix: Mix, last_pulls: [F64], edit rounds_left: Size) -> List<F64>? {
-  proved require mix.is_for(@goals) and last_pulls.size == @gives.size
-  claim mix.is_for(@goals)
+  proved require mix.is_for(@sparse) and last_pulls.size == @gives.size
+  claim mix.is_for(@sparse)
   claim if result is some(found) { found.size == @gives.size }
 
   var pulls = List.filled(@gives.size, 0.0)
   for steps in 0..most_steps {
-    counts = @goals.counts(mix.weights)
-    imbalance = List.filled_by(counts.size, goal => {
-      @goals.totals[goal] - counts[goal] - @gives[goal] * pulls[goal]
+    counts = @sparse.counts(mix.weights)
+    imbalance = List.filled_by(counts.size, target => {
+      @sparse.totals[target] - counts[target] - @gives[target] * pulls[target]
     })
 
-    tolerances = List.filled_by(counts.size, goal => {
-      close_enough + pull_tolerance * @gives[goal] + count_noise * counts[goal]
+    tolerances = List.filled_by(counts.size, target => {
+      close_enough + pull_tolerance * @gives[target] + count_noise * counts[target]
     })
 
     if widest(imbalance, tolerances) <= 1.0 { return pulls }
@@ -181,7 +181,7 @@ fn Stage.newton_step(
   guess: [F64],
   edit rounds_left: Size,
 ) -> List<F64> {
-  proved require @goals.fits(weights)
+  proved require @sparse.fits(weights)
   proved require imbalance.size == tolerances.size == guess.size == @gives.size
   claim result.size == @gives.size
 
@@ -189,7 +189,7 @@ fn Stage.newton_step(
   if guess.any(pull => pull != 0.0) { _ = @follow(guess, weights, edit step, edit left) }
 
   start = min(widest(imbalance, tolerances), widest(left, tolerances))
-  estimate = @goals.estimate(weights, @gives)
+  estimate = @sparse.estimate(weights, @gives)
   var direction = List.filled(@gives.size, 0.0), last_promise = F64.infinity()
 
   // With exact numbers, it would never take more rounds than there are totals.
@@ -219,10 +219,10 @@ fn Stage.follow(
   edit step: [F64],
   edit left: [F64],
 ) -> Bool {
-  proved require @goals.fits(weights) and direction.size == step.size == left.size == @gives.size
+  proved require @sparse.fits(weights) and direction.size == step.size == left.size == @gives.size
 
-  var effect = @goals.response(direction, weights)
-  for goal, give in @gives { effect[goal] += give * direction[goal] }
+  var effect = @sparse.response(direction, weights)
+  for target, give in @gives { effect[target] += give * direction[target] }
 
   curvature = dot(direction, effect)
   if not (curvature > 0.0) { return false }
@@ -240,18 +240,18 @@ fn Stage.follow(
 // length, and raises it by how far the weights move and by what the springs take up. Since nothing
 // is less than a NaN, and a NaN is less than nothing, the weights always stay usable.
 fn Stage.advance(self, edit mix: Mix, step: [F64], slope: F64) -> F64? {
-  proved require mix.is_for(@goals) and step.size == @gives.size
-  claim mix.is_for(@goals)
+  proved require mix.is_for(@sparse) and step.size == @gives.size
+  claim mix.is_for(@sparse)
 
-  shifts = @goals.shifts(step, mix.weights)
+  shifts = @sparse.shifts(step, mix.weights)
   stretch = dot(step.map(pull => pull * pull), @gives) / 2.0
   var length = 1.0
   for _ in 0..most_halvings {
     var tilts = copy mix.tilts
     for pool, row in shifts { add_scaled(edit tilts[pool], length, row) }
 
-    trial = Mix(tilts, @goals.sizes, @proportions)
-    if mix.distance_to(trial, @goals) + stretch * length * length < 0.9 * slope * length {
+    trial = Mix(tilts, @sparse.sizes, @proportions)
+    if mix.distance_to(trial, @sparse) + stretch * length * length < 0.9 * slope * length {
       mix = trial
       return length
     }
@@ -263,8 +263,8 @@ fn Stage.advance(self, edit mix: Mix, step: [F64], slope: F64) -> F64? {
 }
 
 // This is relative entropy, in a form that keeps its digits for a very short distance.
-fn Mix.distance_to(self, other: Mix, goals: Goals) -> F64 {
-  proved require @is_for(goals) and other.is_for(goals)
+fn Mix.distance_to(self, other: Mix, sparse: SparseMargins) -> F64 {
+  proved require @is_for(sparse) and other.is_for(sparse)
 
   var distance = 0.0
   for pool, row in @weights {
@@ -290,4 +290,6 @@ fn widest(numbers: [F64], tolerances: [F64]) -> F64 {
   most
 }
 
-spec fn Mix.is_for(self, goals: Goals) -> Bool { goals.fits(@tilts) and goals.fits(@weights) }
+spec fn Mix.is_for(self, sparse: SparseMargins) -> Bool {
+  sparse.fits(@tilts) and sparse.fits(@weights)
+}

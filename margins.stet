@@ -1,4 +1,8 @@
 // The problem as plain numbers, which is all that fitting and swapping need.
+//
+// A caller's Target holds a test of the caller's own types. A Margin is the same target once that
+// test has been run on every example, so the code that uses it, and its proofs, hold for any types.
+// In that code `target` is a margin's index, and a `total` is always just the number to reach.
 
 // One target: its total, how much a copy of each example adds to its count, and the zones whose
 // copies it counts. A place that's fitted by itself is zone 0. Once it has been merged (see

@@ -1,5 +1,5 @@
-// The totals as the fitting sees them: what the pools' weights count toward each, and how those
-// counts respond to a pull.
+// The margins, laid out for rescaling: what the pools' weights count toward each total, and how
+// those counts respond to a pull.
 //
 // A pull of p on a total scales each kind's weight by exp(p) for each time that it counts, in
 // each of the total's pools. Those pools are then scaled back to their sizes.
@@ -7,19 +7,20 @@
 import ./linear { Factor, add_scaled, dot, is_grid, is_triangle }
 import ./margins { Margin }
 
-// Factoring a block takes the cube of its number of goals, so a longer list is cut into several.
+// Factoring a block takes the cube of its number of targets, so a longer list is cut into several.
 const block_size = 200
 
 // About this much of a sum of squares may be rounding error.
 const float_noise = 1e-13
 
-// A copy of this kind adds `amount` to a goal's count.
+// A copy of this kind adds `amount` to a target's count.
 type Term { kind: Size, amount: F64 }
 
-// Some goals that count just these pools.
-type Block { pools: List<Size>, goals: List<Size> }
+// Some targets that count just these pools.
+type Block { pools: List<Size>, targets: List<Size> }
 
-pub type Goals {
+// It only holds the amounts that aren't 0, which are usually few, and holds them as floats.
+pub type SparseMargins {
   pub readonly sizes: List<F64>,
   pub readonly kind_count: Size,
   pub readonly totals: List<F64>,
@@ -30,20 +31,21 @@ pub type Goals {
   claim every block in @blocks { block.is_within(@sizes.size, @totals.size) }
 
 // How each block's counts respond to its own pulls, as though there were no other blocks.
-pub type Estimate { parts: List<(List<Size>, Factor)>, pub readonly goal_count: Size }
+pub type Estimate { parts: List<(List<Size>, Factor)>, pub readonly target_count: Size }
   claim every part in @parts {
-    part.0.size == part.1.rows.size and every goal in part.0 { goal < @goal_count }
+    part.0.size == part.1.rows.size and every target in part.0 { target < @target_count }
   }
 
 // An empty pool has no weights to scale, so a total with only those to count is left out.
-pub fn Goals.new(margins: [Margin], sizes: [Size], kind_count: Size) -> Goals {
+pub fn SparseMargins.new(margins: [Margin], sizes: [Size], kind_count: Size) -> SparseMargins {
   proved require every margin in margins { margin.is_for(sizes.size, kind_count) }
   claim result.sizes.size == sizes.size and result.kind_count == kind_count
 
   var totals = List<F64>(), terms = List<List<Term>>(), by_pools = Map<List<Size>, List<Size>>()
   for margin in margins {
-    invariant every pools, goals in by_pools {
-      (every pool in pools { pool < sizes.size }) and every goal in goals { goal < totals.size }
+    invariant every pools, targets in by_pools {
+      (every pool in pools { pool < sizes.size })
+        and every target in targets { target < totals.size }
     }
 
     pools = margin.covered.filter(pool => sizes[pool] > 0)
@@ -55,15 +57,15 @@ pub fn Goals.new(margins: [Margin], sizes: [Size], kind_count: Size) -> Goals {
   }
 
   var blocks = List<Block>()
-  for pools, goals in by_pools {
+  for pools, targets in by_pools {
     invariant every block in blocks { block.is_within(sizes.size, totals.size) }
 
-    for from in 0..goals.size by block_size {
-      blocks.push(Block { pools, goals: goals[from..min(from + block_size, goals.size)] })
+    for from in 0..targets.size by block_size {
+      blocks.push(Block { pools, targets: targets[from..min(from + block_size, targets.size)] })
     }
   }
 
-  Goals { sizes: sizes.map(size => F64(size)), kind_count, totals, terms, blocks }
+  SparseMargins { sizes: sizes.map(size => F64(size)), kind_count, totals, terms, blocks }
 }
 
 fn terms_for(amounts: [Size]) -> List<Term> {
@@ -78,29 +80,29 @@ fn terms_for(amounts: [Size]) -> List<Term> {
 }
 
 // Returns what these weights count toward each total.
-pub fn Goals.counts(self, weights: [List<F64>]) -> List<F64> {
+pub fn SparseMargins.counts(self, weights: [List<F64>]) -> List<F64> {
   proved require @fits(weights)
   claim result.size == @totals.size
 
   var counts = List.filled(@totals.size, 0.0)
   for block in @blocks {
     sums = @summed(block, weights)
-    for goal in block.goals { counts[goal] = count_of(@terms[goal], sums) }
+    for target in block.targets { counts[target] = count_of(@terms[target], sums) }
   }
 
   counts
 }
 
 // Returns how far these pulls would move the logarithm of each weight, if they were small.
-pub fn Goals.shifts(self, pulls: [F64], weights: [List<F64>]) -> List<List<F64>> {
+pub fn SparseMargins.shifts(self, pulls: [F64], weights: [List<F64>]) -> List<List<F64>> {
   proved require pulls.size == @totals.size and @fits(weights)
   claim @fits(result)
 
   var shifts = List.filled(@sizes.size, List.filled(@kind_count, 0.0))
   for block in @blocks {
     var row = List.filled(@kind_count, 0.0)
-    for goal in block.goals {
-      for term in @terms[goal] { row[term.kind] += term.amount * pulls[goal] }
+    for target in block.targets {
+      for term in @terms[target] { row[term.kind] += term.amount * pulls[target] }
     }
 
     for pool in block.pools { add_scaled(edit shifts[pool], 1.0, row) }
@@ -117,7 +119,7 @@ pub fn Goals.shifts(self, pulls: [F64], weights: [List<F64>]) -> List<List<F64>>
 }
 
 // Returns how far these pulls would move each count, if they were small.
-pub fn Goals.response(self, pulls: [F64], weights: [List<F64>]) -> List<F64> {
+pub fn SparseMargins.response(self, pulls: [F64], weights: [List<F64>]) -> List<F64> {
   proved require pulls.size == @totals.size and @fits(weights)
   claim result.size == @totals.size
 
@@ -131,59 +133,59 @@ pub fn Goals.response(self, pulls: [F64], weights: [List<F64>]) -> List<F64> {
 }
 
 // Estimates `response`, with `extra` times each pull added to its own count. It's exact for a place
-// whose goals are one block.
-pub fn Goals.estimate(self, weights: [List<F64>], extra: [F64]) -> Estimate {
+// whose targets are one block.
+pub fn SparseMargins.estimate(self, weights: [List<F64>], extra: [F64]) -> Estimate {
   proved require extra.size == @totals.size and @fits(weights)
-  claim result.goal_count == @totals.size
+  claim result.target_count == @totals.size
 
   var parts = List<(List<Size>, Factor)>()
   for block in @blocks {
     sums = @summed(block, weights)
-    diagonal = block.goals.map(goal => {
-      squares = @terms[goal].sum(term => term.amount * term.amount * sums[term.kind])
-      extra[goal] + float_noise * squares
+    diagonal = block.targets.map(target => {
+      squares = @terms[target].sum(term => term.amount * term.amount * sums[term.kind])
+      extra[target] + float_noise * squares
     })
 
-    parts.push((block.goals, Factor(@covariances(block.goals, sums), diagonal)))
+    parts.push((block.targets, Factor(@covariances(block.targets, sums), diagonal)))
   }
 
-  Estimate { parts, goal_count: @totals.size }
+  Estimate { parts, target_count: @totals.size }
 }
 
 // Returns about the pulls that would move the counts by these amounts.
 pub fn Estimate.pulls_for(self, moves: [F64]) -> List<F64> {
-  proved require moves.size == @goal_count
+  proved require moves.size == @target_count
   claim result.size == moves.size
 
   var pulls = List.filled(moves.size, 0.0)
-  for (goals, factor) in @parts {
-    for at, pull in factor.solve(goals.map(goal => moves[goal])) { pulls[goals[at]] = pull }
+  for (targets, factor) in @parts {
+    for at, pull in factor.solve(targets.map(target => moves[target])) { pulls[targets[at]] = pull }
   }
 
   pulls
 }
 
-// Returns how far a pull on each of these goals moves its own count and the earlier ones', in one
+// Returns how far a pull on each of these targets moves its own count and the earlier ones', in one
 // pool with these weights.
-fn Goals.covariances(self, goals: [Size], weights: [F64]) -> List<List<F64>> {
-  proved require weights.size == @kind_count and every goal in goals { goal < @totals.size }
-  claim result.size == goals.size and is_triangle(result)
+fn SparseMargins.covariances(self, targets: [Size], weights: [F64]) -> List<List<F64>> {
+  proved require weights.size == @kind_count and every target in targets { target < @totals.size }
+  claim result.size == targets.size and is_triangle(result)
 
   size = weights.sum(weight => weight)
   var rows = List<List<F64>>()
-  for at, goal in goals {
-    mean = count_of(@terms[goal], weights) / size
+  for at, target in targets {
+    mean = count_of(@terms[target], weights) / size
     var moves = weights.map(weight => -mean * weight)
-    for term in @terms[goal] { moves[term.kind] = (term.amount - mean) * weights[term.kind] }
+    for term in @terms[target] { moves[term.kind] = (term.amount - mean) * weights[term.kind] }
 
-    rows.push(goals[..at + 1].map(other => count_of(@terms[other], moves)))
+    rows.push(targets[..at + 1].map(other => count_of(@terms[other], moves)))
   }
 
   rows
 }
 
 // Adds up each kind's weights over the block's pools.
-fn Goals.summed(self, block: Block, weights: [List<F64>]) -> List<F64> {
+fn SparseMargins.summed(self, block: Block, weights: [List<F64>]) -> List<F64> {
   proved require @fits(weights) and block.is_within(@sizes.size, @totals.size)
   claim result.size == @kind_count
 
@@ -199,10 +201,13 @@ fn count_of(terms: [Term], weights: [F64]) -> F64 {
 }
 
 // There's a row for each pool, with a number for each kind.
-pub spec fn Goals.fits(self, rows: [List<F64>]) -> Bool { is_grid(rows, @sizes.size, @kind_count) }
+pub spec fn SparseMargins.fits(self, rows: [List<F64>]) -> Bool {
+  is_grid(rows, @sizes.size, @kind_count)
+}
 
-spec fn Block.is_within(self, pool_count: Int, goal_count: Int) -> Bool {
-  (every pool in @pools { pool < pool_count }) and every goal in @goals { goal < goal_count }
+spec fn Block.is_within(self, pool_count: Int, target_count: Int) -> Bool {
+  (every pool in @pools { pool < pool_count })
+    and every target in @targets { target < target_count }
 }
 
 spec fn is_within(terms: [Term], kind_count: Int) -> Bool {
