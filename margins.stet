@@ -12,19 +12,19 @@ pub data Margin { total: Size, amounts: List<Size>, covered: List<Size> }
 // The margin has this many amounts, and covers some of `coverable` zones or pools, each once and in
 // order.
 pub spec fn Margin.is_for(self, coverable: Int, amount_count: Int) -> Bool {
-  @amounts.size == amount_count and are_places(@covered, coverable)
+  @amounts.size == amount_count and are_indexes(@covered, coverable)
 }
 
-// These are places in a list of this size, each once and in order.
-pub spec fn are_places(places: [Size], size: Int) -> Bool {
-  (every place in places { place < size }) and every later in 0..places.size {
-    every earlier in 0..later { places[earlier] < places[later] }
+// These are indexes into a list of this size, each once and in order.
+pub spec fn are_indexes(indexes: [Size], size: Int) -> Bool {
+  (every index in indexes { index < size }) and every later in 0..indexes.size {
+    every earlier in 0..later { indexes[earlier] < indexes[later] }
   }
 }
 
 // Returns the indexes of the margins that cover each zone, or each pool.
 pub fn covering_targets(margins: [Margin], coverable: Size) -> List<List<Size>> {
-  proved require every margin in margins { are_places(margin.covered, coverable) }
+  proved require every margin in margins { are_indexes(margin.covered, coverable) }
   claim result.size == coverable
   claim every index, targets in result { are_targets_of(targets, index, margins, margins.size) }
 
@@ -48,7 +48,7 @@ pub fn covering_targets(margins: [Margin], coverable: Size) -> List<List<Size>> 
 
 // Of the first `count` margins, these are the ones that cover this zone or pool, each once.
 pub spec fn are_targets_of(targets: [Size], index: Int, margins: [Margin], count: Int) -> Bool {
-  are_places(targets, count) and every target, margin in margins {
+  are_indexes(targets, count) and every target, margin in margins {
     if target < count { targets.has(target) == margin.covered.has(index) }
   }
 }

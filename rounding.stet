@@ -41,7 +41,7 @@ pub fn round_to_copies(weights: [F64], size: Size, edit rng: random.Rng) -> List
 
   whole = Size.of(tickets.sum(held => i128(held))) else unusable_weights()
   if whole == 0 { unusable_weights() }
-  share_out(tickets, whole, size, edit rng)
+  apportion(tickets, whole, size, edit rng)
 }
 
 // Takes `size` copies out of the stock. Each item gives its share, rounded up or down, and on
@@ -53,7 +53,7 @@ pub fn take_share(edit stock: [Size], size: Size, edit rng: random.Rng) -> List<
 
   if size == 0 { return List.filled(stock.size, 0) }
 
-  taken = share_out(stock, stock.sum(), size, edit rng)
+  taken = apportion(stock, stock.sum(), size, edit rng)
   for item, count in taken { stock[item] -= count }
   taken
 }
@@ -65,7 +65,7 @@ pub fn unusable_weights() -> never { panic("the weights aren't shares of a posit
 // This is systematic sampling: each item's leftover fraction is carried on to the next, starting
 // from a random fraction. The order is random too, or an item's luck would depend on its
 // neighbors in the list.
-fn share_out(tickets: [Size], whole: Size, size: Size, edit rng: random.Rng) -> List<Size> {
+fn apportion(tickets: [Size], whole: Size, size: Size, edit rng: random.Rng) -> List<Size> {
   require whole > 0
   proved require whole == tickets.sum()
   claim result.size == tickets.size and result.sum() == size

@@ -6,7 +6,7 @@
 
 import random
 import ./margins {
-  Margin, are_places, are_targets_of, as_count, covering_targets, too_many_members,
+  Margin, are_indexes, are_targets_of, as_count, covering_targets, too_many_members,
 }
 
 // When swaps are steered (see Drift), a kind's weight counts as this many targets. At 1, a town
@@ -16,12 +16,12 @@ const steering = 4.0
 // A copy of some kind adds `amount` to the count of the target at this index.
 type Entry { target: Size, amount: Size }
 
-// A count less its total.
-type Gap = Int where -(1 << 56) <= it <= 1 << 56
+// This holds a gap, which is a count less its total.
+type SignedSize = Int where -(1 << 56) <= it <= 1 << 56
 
 // How far the population is from each of a pool's targets.
 type Fit {
-  gaps: List<Gap>,
+  gaps: List<SignedSize>,
   scales: [F64],  // A squared gap is multiplied by its target's scale.
 }
 
@@ -72,7 +72,7 @@ pub fn improve(
   // Each pool's kinds take turns to give up one copy, so that none is drained ahead of the
   // others. Their order also settles exact ties, so it's random: the caller's lists may be sorted.
   turns = shuffled_turns(copies.map(row => row.sum(count => F64(count))), kind_count, edit rng)
-  places = places_in(turns, copies.size, kind_count)
+  positions = positions_in(turns, copies.size, kind_count)
 
   // A turn searches all of the kinds, so one whose turn doesn't help sits out the rest of the
   // pass. Otherwise a rare kind with many copies to give up would wait on the others each time.
@@ -111,8 +111,14 @@ pub fn improve(
 
     view = views[pool]
     proof can_leave(view, pool, leaving, gaps, copies, margins)
-    (entering, fit) =
-      view.best_swap(gaps, leaving, drift, copies[pool], weights[pool], places[pool]) else continue
+    (entering, fit) = view.best_swap(
+      gaps,
+      leaving,
+      drift,
+      copies[pool],
+      weights[pool],
+      positions[pool],
+    ) else continue
 
     spec copies_before = copies
     spec gaps_before = gaps
@@ -143,28 +149,28 @@ fn shuffled_turns(sizes: [F64], kind_count: Size, edit rng: random.Rng) -> List<
   waits.map(each => (each.0, each.1))
 }
 
-// Returns the place of each pool's kinds among the turns.
-fn places_in(turns: [(Size, Size)], pool_count: Size, kind_count: Size) -> List<List<Int>> {
+// Returns where each pool's kinds come in the order of turns.
+fn positions_in(turns: [(Size, Size)], pool_count: Size, kind_count: Size) -> List<List<Int>> {
   proved require every turn in turns { turn.0 < pool_count and turn.1 < kind_count }
   claim result.size == pool_count and every row in result { row.size == kind_count }
 
-  var places = List.filled(pool_count, List.filled(kind_count, 0))
-  for place, (pool, kind) in turns { places[pool][kind] = place }
-  places
+  var positions = List.filled(pool_count, List.filled(kind_count, 0))
+  for position, (pool, kind) in turns { positions[pool][kind] = position }
+  positions
 }
 
 // Returns the best kind to replace a copy of `leaving` in this view's pool, and the fit that
 // this would give. Returns none unless that would lower the misfit.
 fn View.best_swap(
   self,
-  gaps: [Gap],
+  gaps: [SignedSize],
   leaving: Size,
   drift: Drift?,
   copies: [Size],
   weights: [F64],
-  places: [Int],
+  positions: [Int],
 ) -> (Size, Fit)? {
-  require leaving < @rows.size and @rows.size == copies.size == weights.size == places.size
+  require leaving < @rows.size and @rows.size == copies.size == weights.size == positions.size
   proved require if drift is some(town) { town.copies.size == @rows.size }
   proved require @can_lose(leaving, gaps)
   claim if every target in @targets { gaps[target] == 0 } { result is none }
@@ -180,11 +186,11 @@ fn View.best_swap(
   var trial = copy fit
   trial.remove(@rows[leaving])
   entering = if drift is some(town) {
-    cheapest(copies, weights, places, kind => {
+    cheapest(copies, weights, positions, kind => {
       trial.rise_from(@rows[kind]) + town.rise_from(leaving, kind)
     })
   } else {
-    cheapest(copies, weights, places, kind => trial.rise_from(@rows[kind]))
+    cheapest(copies, weights, positions, kind => trial.rise_from(@rows[kind]))
   }
 
   trial.add(@rows[entering])
@@ -192,8 +198,8 @@ fn View.best_swap(
 }
 
 // Puts a swap's gaps back among those of the whole town.
-fn View.record(self, changed: [Gap], edit gaps: [Gap]) {
-  proved require changed.size == @targets.size and are_places(@targets, gaps.size)
+fn View.record(self, changed: [SignedSize], edit gaps: [SignedSize]) {
+  proved require changed.size == @targets.size and are_indexes(@targets, gaps.size)
   claim every at, target in @targets { gaps[target] == changed[at] }
   claim every target, gap in gaps { @targets.has(target) or gap == (old gaps)[target] }
 
@@ -260,7 +266,7 @@ fn View.new(targets: [Size], margins: [Margin], kind_count: Size) -> View {
   View { targets, rows, scales: targets.map(target => 1.0 / F64(max(margins[target].total, 1))) }
 }
 
-fn gap_for(copies: [List<Size>], margin: Margin) -> Gap {
+fn gap_for(copies: [List<Size>], margin: Margin) -> SignedSize {
   proved require every pool in margin.covered {
     pool < copies.size and copies[pool].size == margin.amounts.size
   }
@@ -307,7 +313,7 @@ fn Fit.add(edit self, row: [Entry]) {
   claim every target, gap in @gaps { gap == (old @gaps)[target] + added_by(row, target) }
 
   for entry in row {
-    @gaps[entry.target] = Gap.of(@gaps[entry.target] + entry.amount) else too_many_members()
+    @gaps[entry.target] = SignedSize.of(@gaps[entry.target] + entry.amount) else too_many_members()
   }
 }
 
@@ -331,10 +337,10 @@ fn Fit.remove(edit self, row: [Entry]) {
 inline fn cheapest(
   copies: [Size],
   weights: [F64],
-  places: [Int],
+  positions: [Int],
   rise_from: fn(Size) -> F64,
 ) -> Size {
-  require 0 < copies.size and copies.size == weights.size == places.size
+  require 0 < copies.size and copies.size == weights.size == positions.size
   claim result < copies.size
 
   var best: Size = 0, least = F64.infinity(), best_rank = (F64.infinity(), 0)
@@ -342,7 +348,7 @@ inline fn cheapest(
     rise = rise_from(kind)
     if rise > least { continue }
 
-    rank = (F64(copies[kind]) - weights[kind], places[kind])
+    rank = (F64(copies[kind]) - weights[kind], positions[kind])
     if rise < least or rank < best_rank {
       best = kind
       least = rise
@@ -415,7 +421,7 @@ pub spec fn has_same_sizes(copies: [List<Size>], before: [List<Size>]) -> Bool {
   }
 }
 
-spec fn are_gaps_of(gaps: [Gap], copies: [List<Size>], margins: [Margin]) -> Bool {
+spec fn are_gaps_of(gaps: [SignedSize], copies: [List<Size>], margins: [Margin]) -> Bool {
   gaps.size == margins.size and every target, margin in margins {
     gaps[target] == count_across(copies, margin) - margin.total
   }
@@ -434,7 +440,7 @@ spec fn View.has_amounts_of(self, margins: [Margin]) -> Bool {
 }
 
 // No count would fall below zero.
-spec fn View.can_lose(self, leaving: Size, gaps: [Gap]) -> Bool {
+spec fn View.can_lose(self, leaving: Size, gaps: [SignedSize]) -> Bool {
   leaving < @rows.size and every at, target in @targets {
     target < gaps.size and gaps[target] - added_by(@rows[leaving], at) >= -(1 << 56)
   }
@@ -467,7 +473,7 @@ proof fn can_leave(
   view: View,
   pool: Size,
   leaving: Size,
-  gaps: [Gap],
+  gaps: [SignedSize],
   copies: [List<Size>],
   margins: [Margin],
 ) {
@@ -486,7 +492,7 @@ proof fn can_leave(
 // A change in one pool changes a count once if the target lists that pool, and otherwise not at
 // all.
 proof fn one_pool_changes(before: [List<Size>], after: [List<Size>], margin: Margin, pool: Size) {
-  require pool < before.size == after.size and are_places(margin.covered, before.size)
+  require pool < before.size == after.size and are_indexes(margin.covered, before.size)
   require every other, row in after { other == pool or row == before[other] }
   claim count_across(after, margin) - count_across(before, margin)
     == if margin.covered.has(pool) {
@@ -502,8 +508,8 @@ proof fn stay_true(
   pool: Size,
   leaving: Size,
   entering: Size,
-  old_gaps: [Gap],
-  gaps: [Gap],
+  old_gaps: [SignedSize],
+  gaps: [SignedSize],
   before: [List<Size>],
   after: [List<Size>],
   margins: [Margin],

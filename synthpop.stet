@@ -11,7 +11,7 @@ must only panic explicitly
 import random
 import ./alike { Merged }
 import ./fitting
-import ./margins { Margin, are_places, as_count, too_many_members }
+import ./margins { Margin, are_indexes, as_count, too_many_members }
 import ./rounding
 import ./swapping
 
@@ -46,7 +46,7 @@ pub data Population<Shared: Owned, Member: Owned> {
   gaps: List<Gap>,                      // There's one for each target, in the targets' order.
 }
 
-// A positive target that no example adds to. `index` is its place in the list of targets.
+// A positive target that no example adds to. `index` is its position in the list of targets.
 pub data Unmatched { index: Size, name: Text }
 
 pub type Refusal = unmatched(List<Unmatched>) | no_examples

@@ -1,11 +1,13 @@
 // Starts the fitting from a survey's weights, which say how many groups each example stands for.
 //
-// An example whose weight is 0 is left out before anything else sees it, so no step can copy it.
+// An example whose weight is 0 is *withdrawn*: it's left out before anything else sees it, so no
+// step can copy it, and it matches no target.
+//
 // These calls are separate so that callers who give no weights have no more refusals to handle.
 
 part of synthpop
 
-// The first of these that applies is given. `bad_weight` holds the place of the first weight that's
+// The first of these that applies is given. `bad_weight` holds the index of the first weight that's
 // negative, infinite or not a number.
 pub type WeightRefusal = wrong_count(WeightCount) | bad_weight(Size)
 
@@ -18,7 +20,7 @@ WeightRefusal is Shown {
         weights = given.weights.with_noun("weight", "weights")
         "{weights} for {given.examples.with_noun("example", "examples")}"
       }
-      :bad_weight(place) => "the weight at place {place} is negative, infinite or not a number"
+      :bad_weight(index) => "the weight at place {index} is negative, infinite or not a number"
     }
   }
 }
@@ -59,14 +61,14 @@ pub fn synthesize_weighted<Shared: Owned + Copy, Member: Owned + Copy>(
   claim never uses fitting.fit_weights except [draw]
   claim if fails { identical(rng, old rng) }
 
-  places = places_to_keep(weights, examples.size)
-  kept = picked(examples, places)
+  indexes = indexes_to_keep(weights, examples.size)
+  kept = picked(examples, indexes)
   prove identical(kept, left)
   check_place(kept, targets, size)
 
-  start = picked(weights, places)
+  start = picked(weights, indexes)
   drawn = draw(margins_for(targets, kept, [0]), start, [size], edit rng, options)
-  population_of(picked(places, drawn[0]), examples, targets)
+  population_of(picked(indexes, drawn[0]), examples, targets)
 }
 
 // This is `synthesize_town`, with the same starting weights in every zone.
@@ -110,28 +112,28 @@ pub fn synthesize_town_weighted<Shared: Owned + Copy, Member: Owned + Copy>(
   claim never uses fitting.fit_weights except [draw]
   claim if fails { identical(rng, old rng) }
 
-  places = places_to_keep(weights, examples.size)
-  kept = picked(examples, places)
+  indexes = indexes_to_keep(weights, examples.size)
+  kept = picked(examples, indexes)
   prove identical(kept, left)
   check_town(kept, zones, areas)
 
   margins = town_margins(kept, zones, areas)
-  start = picked(weights, places)
+  start = picked(weights, indexes)
   drawn = draw(margins, start, zones.map(zone => zone.size), edit rng, options)
   var sources = List<List<Size>>()
-  for row in drawn { sources.push(picked(places, row)) }
+  for row in drawn { sources.push(picked(indexes, row)) }
   town_of(sources, examples, zones, areas)
 }
 
-// Checks the weights, and returns the places of those above 0. The fitting numbers just these
-// examples, so the list also turns its choices back into the caller's places.
-fn places_to_keep(weights: [F64], example_count: Size) -> List<Size> fails WeightRefusal {
+// Checks the weights, and returns the indexes of those above 0. The fitting numbers just these
+// examples, so the list also turns its choices back into the caller's indexes.
+fn indexes_to_keep(weights: [F64], example_count: Size) -> List<Size> fails WeightRefusal {
   claim if succeeds {
-    every place in result { place < example_count == weights.size }
+    every index in result { index < example_count == weights.size }
   }
 
   claim if are_good_weights(weights, example_count) {
-    succeeds and result == range_list(0, example_count).filter(place => weights[place] > 0.0)
+    succeeds and result == range_list(0, example_count).filter(index => weights[index] > 0.0)
   } else {
     fails WeightRefusal(refusal) and refusal.is_first_in(weights, example_count)
   }
@@ -140,17 +142,17 @@ fn places_to_keep(weights: [F64], example_count: Size) -> List<Size> fails Weigh
     fail :wrong_count(WeightCount { weights: weights.size, examples: example_count })
   }
 
-  if weights.find_where(weight => weight < 0.0 or not weight.is_finite()) is some(place) {
-    fail :bad_weight(place)
+  if weights.find_where(weight => weight < 0.0 or not weight.is_finite()) is some(index) {
+    fail :bad_weight(index)
   }
 
-  List.filled_by(weights.size, place => Size(place)).filter(place => weights[place] > 0.0)
+  List.filled_by(weights.size, index => Size(index)).filter(index => weights[index] > 0.0)
 }
 
-fn picked<Item: Owned + Copy>(items: [Item], places: [Size]) -> List<Item> {
-  proved require every place in places { place < items.size }
+fn picked<Item: Owned + Copy>(items: [Item], indexes: [Size]) -> List<Item> {
+  proved require every index in indexes { index < items.size }
 
-  places.map(place => items[place])
+  indexes.map(index => items[index])
 }
 
 // The rest is only for claims. These are the examples that haven't been withdrawn.
@@ -159,8 +161,8 @@ pub spec fn remaining<Shared: Owned, Member: Owned>(
   weights: [F64],
 ) -> [Group<Shared, Member>] {
   range_list(0, min(examples.size, weights.size))
-    .filter(place => weights[place] > 0.0)
-    .map(place => examples[place])
+    .filter(index => weights[index] > 0.0)
+    .map(index => examples[index])
 }
 
 pub spec fn has_none_withdrawn(sources: [Size], weights: [F64]) -> Bool {
@@ -173,7 +175,7 @@ pub spec fn are_good_weights(weights: [F64], example_count: Int) -> Bool {
   weights.size == example_count and every weight in weights { is_good_weight(weight) }
 }
 
-// It gives both counts if they differ, and otherwise the place of the first bad weight.
+// It gives both counts if they differ, and otherwise the index of the first bad weight.
 pub spec fn WeightRefusal.is_first_in(self, weights: [F64], example_count: Int) -> Bool {
   if weights.size != example_count {
     return self is :wrong_count(given)
@@ -181,8 +183,8 @@ pub spec fn WeightRefusal.is_first_in(self, weights: [F64], example_count: Int) 
       and given.examples == example_count
   }
 
-  self is :bad_weight(place)
-    and place < weights.size
-    and not is_good_weight(weights[place])
-    and every earlier in 0..place { is_good_weight(weights[earlier]) }
+  self is :bad_weight(index)
+    and index < weights.size
+    and not is_good_weight(weights[index])
+    and every earlier in 0..index { is_good_weight(weights[earlier]) }
 }

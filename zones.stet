@@ -13,7 +13,7 @@ pub data Zone<Shared: Owned, Member: Owned> {
 // zone.
 pub data Area<Shared: Owned, Member: Owned> {
   name: Text,
-  zones: List<Int>,  // These are places in the list of zones. One that's repeated counts once.
+  zones: List<Int>,  // These are indexes of zones. One that's repeated counts once.
   targets: List<Target<Shared, Member>> = [],
 }
 
@@ -35,10 +35,10 @@ pub data Town<Shared: Owned, Member: Owned> {
 
 pub type Level = zone | area
 
-// An unmatched target of the zone or the area that has this place in its list, and this name.
+// An unmatched target of the zone or the area that has this index in its list, and this name.
 pub data UnmatchedIn { level: Level, index: Size, name: Text, target: Unmatched }
 
-// The area that has this place in its list, and this name, lists a `zone` that doesn't exist.
+// The area that has this index in its list, and this name, lists a `zone` that doesn't exist.
 pub data UnknownZone { index: Size, name: Text, zone: Int }
 
 // The first of these that applies is given.
@@ -188,10 +188,10 @@ fn add_unmatched<Shared: Owned, Member: Owned>(
   listed.append(found.map(target => UnmatchedIn { level, index, name, target }))
 }
 
-// Returns the places of the zones that the area covers, each once and in order.
+// Returns the indexes of the zones that the area covers, each once and in order.
 fn Area.covered(self, zone_count: Size) -> List<Size> {
   proved require @lists_only(zone_count)
-  claim are_places(result, zone_count)
+  claim are_indexes(result, zone_count)
   claim every zone in 0..zone_count { result.has(zone) == @zones.has(zone) }
 
   var covered = @zones.map(zone => Size(zone))
@@ -400,7 +400,7 @@ proof fn counts_each_once<Shared: Owned, Member: Owned>(
   target: Target<Shared, Member>,
   count: Size,
 ) {
-  require are_places(covered, count)
+  require are_indexes(covered, count)
   require every zone in 0..count { covered.has(zone) == listed.has(zone) }
   decreases count
   claim covered.sum(zone => recount_zone(zones, zone, target))

@@ -13,7 +13,7 @@ pub fn survey(count: Size, edit rng: random.Rng) -> List<Household> {
   List.filled_by(count, _ => household(0.25, 0.45, edit rng))
 }
 
-// Returns a weight for each example. About one in twenty is withdrawn, and of the rest, the
+// Returns a weight for each example. About one in twenty has a weight of 0, and of the rest, the
 // heaviest is a few hundred times the lightest.
 pub fn survey_weights(count: Size, edit rng: random.Rng) -> List<F64> {
   List.filled_by(count, _ => if rng.chance(0.05) { 0.0 } else { 37.4 * rng.normal().exp() })

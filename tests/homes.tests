@@ -57,7 +57,7 @@ pub fn area(
   Area { name, zones, targets }
 }
 
-pub fn first_zones(count: Size) -> List<Int> { List.filled_by(count, place => place) }
+pub fn first_zones(count: Size) -> List<Int> { List.filled_by(count, index => index) }
 
 // With no weights, it makes the calls that take none.
 pub data Survey { examples: List<Household> = survey(), weights: List<F64>? = none }

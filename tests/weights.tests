@@ -1,4 +1,4 @@
-// Starting weights, in one place and in a town.
+// Starting weights, in one place and in a town. An example is *withdrawn* if its weight is 0.
 
 import random
 import synthpop { Gap, Refusal, TownRefusal, Unmatched, UnmatchedIn, WeightCount, WeightRefusal }
