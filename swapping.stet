@@ -43,6 +43,29 @@ type View {
 type Drift { copies: List<F64>, weights: List<F64>, scales: List<F64> }
   claim @copies.size == @weights.size == @scales.size
 
+// The copies that are being improved, and all that it takes to choose the next swap.
+type Swapper {
+  margins: [Margin],
+  weights: [List<F64>],
+  kind_count: Size,
+  views: List<View>,           // There's one for each pool.
+  turns: List<(Size, Size)>,   // Each is a pool, and the kind that may give up a copy there.
+  positions: List<List<Int>>,  // `turns[positions[pool][kind]]` is that pool and kind.
+  copies: List<List<Size>>,
+  gaps: List<SignedSize>,
+  swaps_left: Size,
+}
+  claim @weights.size == @views.size == @positions.size == @copies.size
+  claim every row in @weights { row.size == @kind_count }
+  claim every row in @positions { row.size == @kind_count }
+  claim every row in @copies { row.size == @kind_count and row.sum() <= 1 << 56 }
+  claim every turn in @turns { turn.0 < @copies.size and turn.1 < @kind_count }
+  claim every margin in @margins { margin.is_for(@copies.size, @kind_count) }
+  claim every pool, view in @views { view.rows.size == @kind_count and view.shows(pool, @margins) }
+
+  // The gaps are kept up to date swap by swap, and never drift from a recount.
+  claim are_gaps_of(@gaps, @copies, @margins)
+
 // Swaps until no single swap in any pool would lower the misfit, or until it has made `max_swaps`
 // of them. `copies[pool][kind]` is how many copies a pool has of a kind, and `weights` says
 // how many the fitting wanted, which settles ties.
@@ -66,77 +89,111 @@ pub fn improve(
     copies == old copies
   }
 
-  views = views_for(margins, copies.size, kind_count)
-  var gaps = margins.map(margin => gap_for(copies, margin))
-
-  // Each pool's kinds take turns to give up one copy, so that none is drained ahead of the
-  // others. Their order also settles exact ties, so it's random: the caller's lists may be sorted.
+  // Each pool's kinds take turns to give up one copy, so that none is drained ahead of the others.
+  // Their order also settles exact ties, so it's random: the caller's lists may be sorted.
   turns = shuffled_turns(copies.map(row => row.sum(count => F64(count))), kind_count, edit rng)
-  positions = positions_in(turns, copies.size, kind_count)
+  gaps = margins.map(margin => gap_for(copies, margin))
+  if gaps.all(gap => gap == 0) { return }
 
-  // A turn searches all of the kinds, so one whose turn doesn't help sits out the rest of the
-  // pass. Otherwise a rare kind with many copies to give up would wait on the others each time.
-  var waiting = Deque<Size>(), swaps_left = max_swaps, needs_pass = true
-  var swaps_left_at_turn = List.filled(turns.size, 0)
+  var swapper = Swapper {
+    margins,
+    weights,
+    kind_count,
+    views: views_for(margins, copies.size, kind_count),
+    positions: positions_in(turns, copies.size, kind_count),
+    turns,
+    copies,
+    gaps,
+    swaps_left: max_swaps,
+  }
+
   has_shared_total = margins.any(margin => margin.covered.size > 1)
-  var drift = if has_shared_total { Drift(copies, weights, kind_count) } else { none }
-  while swaps_left > 0 {
-    decreases (swaps_left, Int(drift is not none), Int(needs_pass), waiting.size)
-    invariant has_same_sizes(copies, old copies)
-    invariant every turn in waiting { turn < turns.size }
+  if has_shared_total { swapper.make_passes(Drift(copies, weights, kind_count)) }
 
-    // The gaps are kept up to date swap by swap, and never drift from a recount.
-    invariant are_gaps_of(gaps, copies, margins)
+  // Steering can pass over a swap that would help, so the last passes go without it.
+  swapper.make_passes(none)
+  copies = take swapper.copies
+}
 
-    // Steering can pass over a swap that would help, so it ends with a fresh start for every turn.
-    if waiting.is_empty() and not needs_pass and drift is not none {
-      drift = none
-      needs_pass = true
-      swaps_left_at_turn = List.filled(turns.size, 0)
-    }
+// One swap can make another worthwhile, so this goes on until a whole pass makes none, or no swaps
+// are left. They're steered if there's a `drift`.
+fn Swapper.make_passes(edit self, take drift: Drift?) {
+  proved require @can_follow(drift)
+  claim has_same_sizes(@copies, old @copies)
 
-    // One swap can make another worthwhile, so only a pass that makes none is the last.
-    if waiting.is_empty() and needs_pass {
-      waiting = Deque.of(List.filled_by(turns.size, turn => Size(turn)))
-      needs_pass = false
-    }
+  var swaps_left_at_turn = List.filled(@turns.size, Size(0))
+  loop {
+    decreases @swaps_left
+    invariant has_same_sizes(@copies, old @copies) and @can_follow(drift)
 
-    turn = waiting.pop_front() else break
-    (pool, leaving) = turns[turn]
-    if copies[pool][leaving] == 0 { continue }
-
-    // With no swap since its last turn, the search would only find the same again.
-    if swaps_left_at_turn[turn] == swaps_left { continue }
-    swaps_left_at_turn[turn] = swaps_left
-
-    view = views[pool]
-    proof can_leave(view, pool, leaving, gaps, copies, margins)
-    (entering, fit) = view.best_swap(
-      gaps,
-      leaving,
-      drift,
-      copies[pool],
-      weights[pool],
-      positions[pool],
-    ) else continue
-
-    spec copies_before = copies
-    spec gaps_before = gaps
-    move_copy(edit copies[pool], leaving, entering)
-    view.record(fit.gaps, edit gaps)
-    proof stay_true(
-      view, pool, leaving, entering, gaps_before, gaps, copies_before, copies, margins,
-    )
-
-    if edit drift is some(town) { town.move_copy(leaving, entering) }
-    swaps_left -= 1
-    waiting.push_back(turn)
-    needs_pass = true
+    before = @swaps_left
+    @make_pass(edit swaps_left_at_turn, edit drift)
+    if @swaps_left == before { return }
   }
 }
 
-// Returns every pair of a pool and a kind, in a random order. A pool's chance to come next goes
-// by its size, or a small one would make as many swaps as a large one, and be changed far more.
+// Gives every kind in every pool a turn, and another for as long as its last one made a swap. A
+// turn searches all of the kinds, so one that doesn't help sits out the rest of the pass. Otherwise
+// a rare kind with many copies to give up would wait on all of the others each time.
+fn Swapper.make_pass(edit self, edit swaps_left_at_turn: [Size], edit drift: Drift?) {
+  proved require swaps_left_at_turn.size == @turns.size and @can_follow(drift)
+  claim has_same_sizes(@copies, old @copies) and @can_follow(drift)
+  claim @swaps_left <= old @swaps_left
+
+  var waiting = Deque.of(List.filled_by(@turns.size, turn => Size(turn)))
+  while @swaps_left > 0 {
+    decreases (@swaps_left, waiting.size)
+    invariant has_same_sizes(@copies, old @copies) and @can_follow(drift)
+    invariant every turn in waiting { turn < @turns.size }
+
+    turn = waiting.pop_front() else return
+
+    // With no swap since its last turn, the search would only find the same again.
+    if swaps_left_at_turn[turn] == @swaps_left { continue }
+    swaps_left_at_turn[turn] = @swaps_left
+
+    (pool, leaving) = @turns[turn]
+    if @swap(pool, leaving, edit drift) { waiting.push_back(turn) }
+  }
+}
+
+// Replaces one of the pool's copies of `leaving` with the best kind. Returns false if there's no
+// such copy, or if that wouldn't lower the misfit.
+fn Swapper.swap(edit self, pool: Size, leaving: Size, edit drift: Drift?) -> Bool {
+  proved require pool < @copies.size and leaving < @kind_count
+  proved require @swaps_left > 0 and @can_follow(drift)
+  claim has_same_sizes(@copies, old @copies) and @can_follow(drift)
+  claim @swaps_left == old @swaps_left - Int(result)
+
+  if @copies[pool][leaving] == 0 { return false }
+
+  view = @views[pool]
+  proof can_leave(view, pool, leaving, @gaps, @copies, @margins)
+  (entering, fit) = view.best_swap(
+    @gaps,
+    leaving,
+    drift,
+    @copies[pool],
+    @weights[pool],
+    @positions[pool],
+  ) else return false
+
+  move_copy(edit @copies[pool], leaving, entering)
+  view.record(fit.gaps, edit @gaps)
+  proof stay_true(view, pool, leaving, entering, old @gaps, @gaps, old @copies, @copies, @margins)
+
+  if edit drift is some(town) { town.move_copy(leaving, entering) }
+  @swaps_left -= 1
+  true
+}
+
+// Returns every pair of a pool and a kind, in a random order. A pool's chance to come next goes by
+// its size, or a small one would make as many swaps as a large one, and be changed far more.
+//
+// For a uniform u, -ln(u) / size is the wait for an event that happens `size` times an hour, at
+// random. Of several such waits, each has a chance to end first that's in proportion to its rate.
+// Having waited makes no difference to them, so the same goes for those that are left, and sorting
+// draws the whole order.
 fn shuffled_turns(sizes: [F64], kind_count: Size, edit rng: random.Rng) -> List<(Size, Size)> {
   claim every turn in result { turn.0 < sizes.size and turn.1 < kind_count }
 
@@ -425,6 +482,10 @@ spec fn are_gaps_of(gaps: [SignedSize], copies: [List<Size>], margins: [Margin])
   gaps.size == margins.size and every target, margin in margins {
     gaps[target] == count_across(copies, margin) - margin.total
   }
+}
+
+spec fn Swapper.can_follow(self, drift: Drift?) -> Bool {
+  if drift is some(town) { town.copies.size == @kind_count } else { true }
 }
 
 spec fn View.shows(self, pool: Int, margins: [Margin]) -> Bool {
