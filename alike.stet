@@ -32,13 +32,17 @@ pub type Merged {
   claim @pools.class_of.size == @zone_sizes.size and @pools.members.size == @sizes.size
   claim every pool, zones in @pools.members { @sizes[pool] == size_of(zones, @zone_sizes) }
 
+// A pool's copies that have yet to be dealt. For each kind, it has their count and the kind's
+// examples.
+type Stock { counts: List<Size>, examples: List<List<Size>> }
+
 pub fn Merged.new(margins: [Margin], start: [F64], sizes: [Size]) -> Merged {
   proved require every margin in margins { margin.is_for(sizes.size, start.size) }
   claim result.proportions.size == start.size and result.zone_sizes == sizes
 
   // A total that counts every example alike tells nothing apart, and no mix changes its gap.
   telling = margins.filter(margin => margin.amounts.min() != margin.amounts.max())
-  kinds = kinds_for(List.filled_by(telling.size, target => Size(target)), telling, start.size)
+  kinds = classes_by(List.filled_by(telling.size, target => Size(target)), telling, start.size)
   pools = Classes(covering_targets(telling, sizes.size))
   proportions = fitting.proportions_of(start)
   Merged {
@@ -64,31 +68,56 @@ pub fn Merged.share_out(self, copies: [List<Size>], edit rng: random.Rng) -> Lis
 
   var sources = List.filled(@zone_sizes.size, List<Size>())
   for pool, targets in covering_targets(@margins, @sizes.size) {
-    invariant sources.size == @zone_sizes.size and every zone, drawn in sources {
-      (drawn.size == @zone_sizes[zone] or @pools.class_of[zone] >= pool)
-        and every source in drawn { source < @proportions.size }
-    }
+    invariant sources.size == @zone_sizes.size
+      and every zone, drawn in sources { @fills(zone, drawn) or @pools.class_of[zone] >= pool }
 
-    // Kinds that only other zones' totals tell apart are one kind here.
-    local = kinds_for(targets, @margins, @start.size)
-    examples = local.members.map(kinds => @kinds.items_in(kinds))
-    var stock = local.add_up(copies[pool])
-    zones = @pools.members[pool]
-    for at, zone in zones {
-      // What's left in stock is just enough for the zones that are still to come.
-      invariant stock.size == examples.size and stock.sum() == size_of(zones[at..], @zone_sizes)
-      invariant sources.size == @zone_sizes.size and every each, drawn in sources {
-        (drawn.size == @zone_sizes[each]
-            or (@pools.class_of[each] >= pool and not zones[..at].has(each)))
-          and every source in drawn { source < @proportions.size }
-      }
-
-      counts = rounding.take_share(edit stock, @zone_sizes[zone], edit rng)
-      sources[zone] = choose(counts, examples, @proportions, edit rng)
-    }
+    stock = @stock_of(copies[pool], targets)
+    @deal(stock, @pools.members[pool], edit sources, edit rng)
   }
 
   sources
+}
+
+// Regroups a pool's copies by just the targets that count it. Kinds that only other pools' totals
+// tell apart are one kind here.
+fn Merged.stock_of(self, copies: [Size], targets: [Size]) -> Stock {
+  proved require copies.size == @start.size and copies.sum() <= 1 << 56
+  proved require every target in targets { target < @margins.size }
+  claim result.counts.sum() == copies.sum() and result.is_for(@proportions.size)
+
+  local = classes_by(targets, @margins, @start.size)
+  Stock {
+    counts: local.add_up(copies),
+    examples: local.members.map(kinds => @kinds.items_in(kinds)),
+  }
+}
+
+// Deals a pool's whole stock to its zones by their sizes, and fills in their `sources`.
+fn Merged.deal(
+  self,
+  take stock: Stock,
+  zones: [Size],
+  edit sources: [List<Size>],
+  edit rng: random.Rng,
+) {
+  proved require sources.size == @zone_sizes.size and every zone in zones { zone < sources.size }
+  proved require stock.is_for(@proportions.size)
+  proved require stock.counts.sum() == size_of(zones, @zone_sizes) <= 1 << 56
+  claim every zone, drawn in sources {
+    if zones.has(zone) { @fills(zone, drawn) } else { drawn == (old sources)[zone] }
+  }
+
+  for at, zone in zones {
+    // What's left in stock is just enough for the zones that are still to come.
+    invariant stock.is_for(@proportions.size)
+      and stock.counts.sum() == size_of(zones[at..], @zone_sizes)
+    invariant every each, drawn in sources {
+      if zones[..at].has(each) { @fills(each, drawn) } else { drawn == (old sources)[each] }
+    }
+
+    counts = rounding.take_share(edit stock.counts, @zone_sizes[zone], edit rng)
+    sources[zone] = choose(counts, stock.examples, @proportions, edit rng)
+  }
 }
 
 // Shares each kind's count among its examples by their proportions, and lists each example once for
@@ -119,14 +148,14 @@ fn choose(
   sources
 }
 
-// Sorts the examples by what they add to just these targets.
-fn kinds_for(targets: [Size], margins: [Margin], example_count: Size) -> Classes {
+// Sorts the items, which are examples or kinds, by what they add to just these targets.
+fn classes_by(targets: [Size], margins: [Margin], item_count: Size) -> Classes {
   proved require every target in targets { target < margins.size }
-  proved require every margin in margins { margin.amounts.size == example_count }
-  claim result.class_of.size == example_count
+  proved require every margin in margins { margin.amounts.size == item_count }
+  claim result.class_of.size == item_count
 
-  Classes(List.filled_by(example_count, example => {
-    targets.map(target => margins[target].amounts[example])
+  Classes(List.filled_by(item_count, item => {
+    targets.map(target => margins[target].amounts[item])
   }))
 }
 
@@ -194,6 +223,19 @@ fn Classes.add_up(self, counts: [Size]) -> List<Size> {
   var sums = List.filled(@members.size, Size(0))
   for item, count in counts { sums[@class_of[item]] += count }
   sums
+}
+
+// These are as many sources as the zone has groups, and each is an example.
+spec fn Merged.fills(self, zone: Int, sources: [Size]) -> Bool {
+  0 <= zone < @zone_sizes.size
+    and sources.size == @zone_sizes[zone]
+    and every source in sources { source < @proportions.size }
+}
+
+spec fn Stock.is_for(self, example_count: Int) -> Bool {
+  @examples.size == @counts.size and every kind in @examples {
+    every example in kind { example < example_count }
+  }
 }
 
 spec fn size_of(zones: [Size], sizes: [Size]) -> Int { zones.sum(zone => sizes.get(zone) else 0) }
