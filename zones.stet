@@ -219,14 +219,13 @@ fn town_margins<Shared: Owned, Member: Owned>(
 
 fn Zone.filled_with<Shared: Owned + Copy, Member: Owned + Copy>(
   self,
-  sources: [Size],
+  drawn: [Size],
   examples: [Group<Shared, Member>],
 ) -> FittedZone<Shared, Member> {
-  proved require sources.size == @size and every source in sources { source < examples.size }
-  claim is_true_zone(result, self, examples) and result.sources == sources
+  proved require drawn.size == @size and every source in drawn { source < examples.size }
+  claim is_true_zone(result, self, examples) and result.sources == drawn
 
-  groups = sources.map(source => examples[source])
-  gaps = measure(groups, @targets)
+  Population { groups, sources, gaps } = population_of(drawn, examples, @targets)
   FittedZone { name: @name, groups, sources, gaps }
 }
 
