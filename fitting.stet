@@ -43,6 +43,19 @@ const most_halvings = 60
 // A step's pulls are good enough once they'd leave this much of the imbalance.
 const step_tolerance = 0.03
 
+// Or once they'd leave this much of each tolerance. Counts don't respond quite as a step expects,
+// so aiming at the whole tolerance would often land just outside it.
+const tolerance_aim = 0.5
+
+// A step has to lower the energy (see `advance`) by a tenth of what its slope promises, so it may
+// lose this much. If any gain would do, a step that overshoots could swing from side to side for
+// ever less.
+const most_lost = 0.9
+
+// For a shift s that's shorter than this, exp(s) - 1 - s would lose six digits or more, and s² / 2
+// is within 0.04% of it.
+const short_shift = 0.001
+
 // A weight is never less than this times its proportion, which keeps every count above zero.
 const least_factor = 1e-100
 
@@ -204,7 +217,7 @@ fn Stage.newton_step(
     last_promise = promise
 
     if not @follow(direction, weights, edit step, edit left) { break }
-    if widest(left, tolerances) <= max(step_tolerance * start, 0.5) { break }
+    if widest(left, tolerances) <= max(step_tolerance * start, tolerance_aim) { break }
   }
 
   step
@@ -251,7 +264,7 @@ fn Stage.advance(self, edit mix: Mix, step: [F64], slope: F64) -> F64? {
     for pool, row in shifts { add_scaled(edit tilts[pool], length, row) }
 
     trial = Mix(tilts, @sparse.sizes, @proportions)
-    if mix.distance_to(trial, @sparse) + stretch * length * length < 0.9 * slope * length {
+    if mix.distance_to(trial, @sparse) + stretch * length * length < most_lost * slope * length {
       mix = trial
       return length
     }
@@ -270,7 +283,7 @@ fn Mix.distance_to(self, other: Mix, sparse: SparseMargins) -> F64 {
   for pool, row in @weights {
     for kind, weight in row {
       shift = other.tilts[pool][kind] - @tilts[pool][kind]
-      distance += if shift.abs() < 0.001 {
+      distance += if shift.abs() < short_shift {
         weight * shift * shift / 2.0
       } else {
         other.weights[pool][kind] - weight * (1.0 + shift)
