@@ -29,6 +29,8 @@ README.md explains kinds, pools, rounds and swaps.
 
 - A target that counts every example alike tells nothing apart, not even the zones of rule 7.
 - An example that's listed twice starts with the sum of its two weights.
+- The floor on weights holds for kinds too: one that's under 1e-180 of the heaviest kind counts as
+  that much.
 - A weight of -0 counts as 0. An empty list of weights is a wrong count like any other.
 - A group may have no members, a place may have size 0, and a town may have no zones or no areas.
   Targets, zones and areas may share a name.

@@ -44,6 +44,8 @@ pub fn Merged.new(margins: [Margin], start: [F64], sizes: [Size]) -> Merged {
   telling = margins.filter(margin => margin.amounts.min() != margin.amounts.max())
   kinds = classes_by(List.filled_by(telling.size, target => Size(target)), telling, start.size)
   pools = Classes(covering_targets(telling, sizes.size))
+
+  // The caller's own weights could overflow when a kind's are added up.
   proportions = fitting.proportions_of(start)
   Merged {
     margins: telling.map(margin => merge(margin, kinds, pools)),

@@ -84,6 +84,9 @@ pub fn fit_weights(
   claim terminates
 
   sparse = SparseMargins(margins, sizes, start.size)
+
+  // Merging has done this for the examples, but a kind starts with their sum, which can be over 1.
+  // Leaving it out would change the floats' last digits, and the floor for the lightest kinds.
   proportions = proportions_of(start)
   var mix = Mix(List.filled(sizes.size, List.filled(start.size, 0.0)), sparse.sizes, proportions)
   var pulls = List.filled(sparse.totals.size, 0.0), give = first_give, rounds_left = max_rounds

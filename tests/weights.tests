@@ -3,7 +3,8 @@
 import random
 import synthpop { Gap, Refusal, TownRefusal, Unmatched, UnmatchedIn, WeightCount, WeightRefusal }
 import ./homes {
-  Household, Survey, area, children, expect_within, place_gaps, rented, survey, very_old, zone,
+  Household, Survey, area, children, expect_within, home, place_gaps, rented, survey, very_old,
+  zone,
 }
 import ./ranges { UpTo60 }
 
@@ -229,4 +230,16 @@ test "weights under 1e-180 of the heaviest all count as that much" {
   for seed in 0..100 {
     expect given.place_mix([children(80)], 100, seed) == [60, 20, 20]
   }
+}
+
+test "kinds under 1e-180 of the heaviest kind all count as that much too" {
+  // A and D are each listed twice. The totals leave it to the weights how many rented homes are D.
+  [a, _, c, d] = survey() else panic("the survey has four homes")
+  given = Survey {
+    examples: [a, a, c, d, d, home(:rented, [30, 3, 4])],
+    weights: [1.0, 1.0] + List.filled(4, 1e-200),
+  }
+
+  // If D kept twice the weight of the others, they'd have 30 copies each, and it would have 60.
+  expect given.place_mix([rented(120), children(120)], 200) == [40, 40, 40, 20, 20, 40]
 }
