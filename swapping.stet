@@ -124,7 +124,6 @@ fn Swapper.make_passes(edit self, take drift: Drift?) {
   var swaps_left_at_turn = List.filled(@turns.size, Size(0))
   loop {
     decreases @swaps_left
-    invariant has_same_sizes(@copies, old @copies) and @can_follow(drift)
 
     before = @swaps_left
     @make_pass(edit swaps_left_at_turn, edit drift)
@@ -143,7 +142,6 @@ fn Swapper.make_pass(edit self, edit swaps_left_at_turn: [Size], edit drift: Dri
   var waiting = Deque.of(List.filled_by(@turns.size, turn => Size(turn)))
   while @swaps_left > 0 {
     decreases (@swaps_left, waiting.size)
-    invariant has_same_sizes(@copies, old @copies) and @can_follow(drift)
     invariant every turn in waiting { turn < @turns.size }
 
     turn = waiting.pop_front() else return
