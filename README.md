@@ -1,11 +1,28 @@
 # synthpop
-Draws a population of whole households, or other groups, from a few examples, so that it approaches
-known totals for the groups and for their members. You supply the examples, the totals and the random
-numbers. You get back exactly as many groups as you asked for, and the gap that's left for each total.
-It can fit one place, or [a town of many zones](#a-town-of-zones) at once, and can start from
+synthpop is a Stet package that makes up a realistic population from a small survey and some published
+totals. Say that your model of a town needs ten thousand households, and you only have a few hundred
+real ones, and the census's counts of rented homes and of children. The package copies your households,
+some more often than others, so that the copies come close to those counts. It works just as well for
+firms, herds or any other *groups* that have *members*.
+
+You give it the *examples* to copy, a *target* for each total that you know, and random numbers. You get
+back exactly as many groups as you asked for, and each target's *gap*, which is how far the population
+is from its total. That the size, the copies and the gaps are right is [proved](#whats-proved). How
+small the gaps are is [only tested](#whats-only-tested).
+
+It can fit one place, or [a town of many zones](#a-town-of-zones) at once, and it can start from
 [your survey's own weights](#starting-weights).
 
-Add it to a Stet program with `stet add PATH/TO/THIS/FOLDER local/synthpop`, and then:
+## Making a population
+Start a program, and add this package to it:
+
+```sh
+stet new village tool empty
+cd village
+stet add PATH/TO/THIS/FOLDER local/synthpop
+```
+
+Put this in src/main.stet, and run it with `stet run src/main.stet`:
 
 ```stet
 import random
@@ -42,7 +59,7 @@ fn main() {
 rented homes: 3800, gap 0
 children: 5200, gap 0
 ```
-demo/main.stet is a longer one. Build it with `stet build demo/main.stet -o tmp/demo`.
+There's a longer example in this folder, which you can run with `stet run demo/main.stet`.
 
 ## The calls
 `synthesize(examples, targets, size, edit rng, options)` returns a `Population`:
@@ -61,8 +78,7 @@ A target counts the `:groups` or the `:members` that pass a test. The test is a 
 `_` for the thing that's tested if it has other arguments. A group's test can look at its members.
 Targets may overlap, and needn't cover everyone.
 
-`options` may be left out. `Options { max_rounds, max_swaps }` limits the work, by default to 10,000
-rounds of rescaling and as many swaps as help.
+You can leave out `options`, which only [limits the work](#limiting-the-work).
 
 `measure(groups, targets)` returns the gaps for any groups, such as for totals that you held back.
 
@@ -122,9 +138,9 @@ Town: gaps [0]
 
 `synthesize_town(examples, zones, areas, edit rng, options)` returns a `Town`, in your order. Each of
 its `zones` has a `name`, and `groups`, `sources` and `gaps` as above. Each of its `areas` has a `name`
-and `gaps`. The limits in `options` are for the whole call.
+and `gaps`.
 
-An area lists zones by their places in the list, from 0, and one that's listed twice counts once.
+An area lists zones by their indexes in the list, from 0, and one that's listed twice counts once.
 Areas may nest or overlap, and needn't cover every zone. A zone may have size 0 and an area may cover
 nothing: their totals show their gaps, and don't affect the rest.
 
@@ -161,7 +177,7 @@ Town: gap 0
   not the totals agree. With no targets, each example gets its share of the size, rounded up or down at
   random. A small place can [stray from your weights](#where-the-fit-stops) to meet its totals.
 - **An example whose weight is 0 is never copied.** It's as though you'd left it out, but `sources`
-  still gives places in your whole list. So a positive target that only such examples match is
+  still gives indexes into your whole list. So a positive target that only such examples match is
   `:unmatched`, and if every weight is 0, you have no examples.
 
 Ahead of any other refusal, both calls fail with the first of these that applies:
@@ -169,21 +185,24 @@ Ahead of any other refusal, both calls fail with the first of these that applies
 | `WeightRefusal` | When | What it holds |
 |-|-|-|
 | `:wrong_count(given)` | There isn't one weight for each example | The numbers of `weights` and `examples` |
-| `:bad_weight(place)` | A weight is negative, infinite or not a number | The first such weight's place, from 0 |
+| `:bad_weight(index)` | A weight is negative, infinite or not a number | The first such weight's index, from 0 |
 
 ## How it fits
-The *misfit* is the sum of gap² / total, over the targets of all zones and areas. One place is fitted
-just as a town of one zone is.
+The package looks for a population whose *misfit* is low. That's the sum of gap² / total, over the
+targets of all zones and areas. One place is fitted just as a town of one zone is, in these five steps.
 
 1. **Merge.** Examples that add the same to every total become one *kind*. Zones that the same totals
    count become one *pool*.
-2. **Rescale.** Each pool's weights are scaled toward all of the totals at once. Of the weights whose
-   misfit is least, this finds the ones that are nearest to your starting weights, or without those,
-   the most even. So it meets the totals if they can be met, and otherwise finds their compromise.
-3. **Round.** Each weight is rounded up or down at random, fairly, so that the copies add up to the size.
-4. **Swap.** Within a pool, a copy of one kind is replaced by a copy of another for as long as that
-   lowers the misfit. A town's first swaps lean toward kinds that it has too few of, so that small
-   errors don't add up.
+2. **Rescale.** In each pool, each kind gets a weight, which is how many copies it should have, and
+   needn't be whole. These are scaled toward all of the totals at once, a *round* at a time. Of the
+   weights whose misfit is least, this finds the ones that are nearest to your starting weights, or
+   without those, the most even. So the weights meet the totals if they can be met, and otherwise they
+   make a compromise.
+3. **Make whole copies.** Each weight is rounded up or down at random, fairly, so that the copies add up
+   to the size.
+4. **Swap.** A *swap* replaces a copy of one kind with a copy of another in the same pool. Swaps go on
+   for as long as one lowers the misfit. A town's first swaps lean toward kinds that it has too few of,
+   so that small errors don't add up.
 5. **Share out.** A pool's copies go to its zones by their sizes, and a kind's go to its examples by
    their weights, both rounded fairly.
 
@@ -191,15 +210,24 @@ So **zones that your totals can't tell apart get the same mix on average,** what
 each place or zone, **examples that its totals can't tell apart share their copies by their weights,** on
 average. Both hold whether or not the totals agree.
 
-**Read the gaps.** Totals that conflict, or that the examples can't reach, aren't refused: you get a
-compromise. It goes by gap² / total, so a gap of 10 matters more in a total of 50 than in one of 5,000.
-**A total of 0 is weighed like a total of 1, and isn't a ban.** To rule a kind of group out, leave it
-out of the examples, or give its examples a weight of 0.
+**Read the gaps.** Totals that conflict, or that the examples can't reach, aren't refused, even if they
+ask for more groups than the size. You get a compromise instead. It goes by gap² / total, so a gap of
+10 matters more in a total of 50 than in one of 5,000. **A total of 0 is weighed like a total of 1, and
+isn't a ban.** To rule some groups out, leave them out of the examples, or give them a weight of 0.
+
+### Limiting the work
+`Options { max_rounds, max_swaps }` limits the rounds of rescaling and the swaps, for the whole call. By
+default there are up to 10,000 rounds, and as many swaps as help. Reaching a limit isn't a failure, and
+only leaves wider gaps.
 
 ### Where the fit stops
-- **Totals that can be met may be missed by a little.** Swaps stop where no single one helps, though
-  two together might. Gaps of 1 or 2 are usual. They can reach 10 or so if very large groups, such as
-  care homes, are spread over many zones with totals of their own, or if many areas overlap.
+- **Totals that can be met may be missed, and by a lot if an example is very large.** Swaps stop where
+  no single one helps, though several together might. With ordinary homes, gaps of 1 or 2 are usual, and
+  they can reach 10 or so if many areas overlap. But one copy too many or too few of a large group can
+  leave a gap of dozens, even in one place, and the package promises no limit. For example, add an owned
+  care home of 90 members aged 80 to the survey above. Ask for 575 homes, with 500 members aged 65 or
+  over, 520 children and 510 rented homes. The copies 50, 10, 10, 500 and 5 would meet every total, but
+  you get 0, 59, 108, 402 and 6, which is 40 old people too many.
 - **Whole copies don't always keep to the weights of examples that the totals can tell apart.** A swap
   adds whichever kind fits best, however light. That matters in a small place with many totals. With 35
   totals, light examples that were due 1% of the homes got 17% of 50 homes, 3% of 500 and 1% of 10,000.
@@ -207,6 +235,8 @@ out of the examples, or give its examples a weight of 0.
 - **A total of its own tells a zone apart,** even one that's in proportion to its neighbors'. It still
   takes its share of a compromise, but only to within a few homes. And if just one of an area's zones
   has no total for something, that zone takes up all that it can of the area's difference.
+- **The order of your lists can settle a tie.** If the totals tell two examples apart, but treat them as
+  mirror images, a float's rounding error can make swaps choose the same one every time.
 - **A compromise may lean on a few extreme examples** and leave others out. `sources` shows if it does.
 - **Rescaling can stop short.** A place takes dozens of rounds, and a town of nested areas hundreds. But
   hundreds of overlapping areas can use all 10,000, and leave the rest to swaps, so raise `max_rounds`
@@ -247,7 +277,7 @@ These hold for every call that ends without a panic, with or without weights:
   the first that applies, does no fitting, and uses none of your random numbers.
 - The list of unmatched targets has all of them and no others, each once and in order. An unknown zone
   is the first bad number of the first area that has one. A refusal of weights gives both counts, or
-  the place of the first bad one.
+  the index of the first bad one.
 - Every reported count and gap equals a recount of the returned groups. The same goes for `measure`.
   A zone's gaps count its own groups. An area's count the groups in just the zones that it lists, each
   zone once.
@@ -277,6 +307,7 @@ A call panics if one of these fails:
 It also panics if one of your own tests does, or if the population doesn't fit in memory.
 
 ## What's only tested
+The tests check each of these on some inputs, and no proof covers them:
 - How close the fit is: on small cases with known answers, on drawn surveys whose totals can be met, on
   the town of 10,000, on one of 2,000 zones, and on towns of 200, which also have to take under 10 seconds.
 - That no weights have a lower misfit than the rescaled ones, and that a town of one zone fits as closely
@@ -291,8 +322,22 @@ It also panics if one of your own tests does, or if the population doesn't fit i
 - That equal weights give the same population as none, and a weight of 0 the same as no example.
 - That swaps never make the fit worse, and by default go on until no single swap would better it by
   more than a float's rounding error. Also how ties between swaps are settled.
-- That neither an example's place in the list nor a zone's makes a difference to its chances.
-- That a total with no groups to count doesn't spoil the others' fit.
+- That neither an example's position in the list nor a zone's makes a difference to its chances, apart
+  from ties that a rounding error settles.
+- That a total with no groups to count, or one that counts every group alike, doesn't spoil the others'
+  fit.
 - That a seed gives the population and the town that were recorded for it.
 - That `max_rounds` and `max_swaps` limit the work, and that swaps stay quick when only a few
   examples can make them.
+
+## Working on the package
+`stet prove --thorough` checks the proofs, and `stet test --thorough --scripts` runs the tests. NOTES.md
+has the rules that a change has to keep.
+
+The public calls are in synthpop.stet and its two parts, zones.stet and weights.stet. They turn targets
+into plain numbers (margins.stet), and then `draw` takes the five steps: alike.stet merges and shares out,
+fitting.stet rescales, rounding.stet makes whole copies, and swapping.stet swaps.
+
+Tests of the public calls are in tests/, where homes.tests, asks.tests and ranges.tests hold what they
+share. Those that need the benchmark's town of real size are beside it, in bench/. A .tests file beside a
+module tests that module's own functions.

@@ -1,7 +1,7 @@
 // The homes, totals and calls that the tests in this folder share.
 //
-// Every test of the public calls is in this folder, and sees only what a user would. A .tests file
-// beside a module tests that module's own functions.
+// Tests of the public calls go in this folder, where they see only what a user would, unless they
+// need the town in bench/. A .tests file beside a module tests that module's own functions.
 
 import random
 import synthpop { Area, Group, Options, Population, Target, Town, Zone }
