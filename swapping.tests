@@ -24,7 +24,7 @@ fn improved_pools(
   copies
 }
 
-// This is chi-square as NOTES.md defines it, with nothing of the code's.
+// This is the misfit as README.md defines it, with nothing of the code's.
 fn chi_square(copies: [Size], margins: [Margin]) -> F64 {
   var sum = 0.0
   for each in margins {

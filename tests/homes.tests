@@ -14,7 +14,7 @@ pub fn home(tenure: Tenure, take ages: List<Int>) -> Household {
   Group { shared: tenure, members: ages }
 }
 
-// These are the README's A, B, C and D.
+// This is the README's survey. The tests call its homes A, B, C and D.
 pub fn survey() -> List<Household> {
   [home(:owned, [78]), home(:owned, [41, 39, 9, 6]), home(:rented, [24]), home(:rented, [33, 3])]
 }

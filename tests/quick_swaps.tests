@@ -1,6 +1,6 @@
 // Swaps stay quick when only a few kinds can make them.
 //
-// Each of these takes a moment if a kind that has just given up a copy gets another turn at once.
+// Each of these takes a moment if a kind that has given up a copy gets another turn in that pass.
 // If it has to wait for a thousand others to search in vain each time, the test runs into stet's
 // limit on its steps, on any machine. So none of them may call `set_time_limit`, which lifts that
 // limit.
